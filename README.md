@@ -1,0 +1,3 @@
+# Rigging Pass the Parcel
+
+A terminal puzzle about timing the music so that every child unwraps a layer.

@@ -1,0 +1,31 @@
+// Who is at the party, the habits on their cards, and how long the music may play.
+
+// Seats are numbered clockwise, and the parcel starts at seat 0.
+pub type Seat = Int where 0 <= it < 8
+pub type Headcount = Int where 4 <= it <= 8
+
+// The length of a stretch of music that nobody would question, in beats.
+pub type PermittedLength = Int where 1 <= it <= 9
+
+// `extra_beats` is how long a child keeps the parcel before letting go of it.
+pub table Habit | extra_beats: Int {
+  passes        | 0
+  clings        | 1
+  gloats        | 2
+  throws        | 0
+  skips_one     | 0
+  sends_back    | 0
+  skips_winners | 0
+}
+
+// A child follows `after_win` from unwrapping a layer until the music next stops.
+pub data Card { name: Text, usual: Habit, after_win: Habit } where usual != after_win
+
+pub data Party { cards: List<Card>, shortest: PermittedLength, longest: PermittedLength }
+  where 4 <= cards.size <= 8, shortest <= longest
+
+// The parcel starts with this many layers too.
+pub fn Party.headcount(self) -> Headcount { @cards.size }
+
+// In an odd circle two children sit opposite, and this is the first of them going clockwise.
+pub fn Party.across_from(self, seat: Seat) -> Seat { (seat + @headcount() / 2) % @headcount() }

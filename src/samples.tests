@@ -1,0 +1,19 @@
+// Parties that several modules' tests share.
+import ./party { Card, Habit, Party }
+
+const names = ["Ada", "Ben", "Cleo", "Dev", "Esme", "Finn", "Gus", "Hana"]
+
+// Each pair is a child's usual habit, and their habit after a win. Music may last 2 to 4 beats.
+pub fn party_of(habits: [(Habit, Habit)]) -> Party {
+  var cards = List<Card>()
+  for seat, (usual, after_win) in habits {
+    cards.push(Card { name: names[seat], usual, after_win })
+  }
+
+  Party { cards, shortest: 2, longest: 4 }
+}
+
+// Ben clings and Dev throws.
+pub fn small_party() -> Party {
+  party_of([(:passes, :skips_one), (:clings, :passes), (:passes, :sends_back), (:throws, :passes)])
+}
