@@ -1,5 +1,6 @@
 // Parties that several modules' tests share.
 import ./party { Card, Habit, Party }
+import ./plan { Beat, Plan }
 
 const names = ["Ada", "Ben", "Cleo", "Dev", "Esme", "Finn", "Gus", "Hana"]
 
@@ -16,4 +17,13 @@ pub fn party_of(habits: [(Habit, Habit)]) -> Party {
 // Ben clings and Dev throws.
 pub fn small_party() -> Party {
   party_of([(:passes, :skips_one), (:clings, :passes), (:passes, :sends_back), (:throws, :passes)])
+}
+
+pub fn plan_of(stops: [Beat]) -> Plan {
+  var planned = Plan.new()
+  for stop in stops {
+    if stop >= 1 and not planned.stops_at(stop) { planned.add(stop) }
+  }
+
+  planned
 }

@@ -1,0 +1,43 @@
+// The beats on which the parent means to stop the music.
+
+// A moment on the timeline, where 0 is just before the music starts. The limit is eight layers at
+// the longest permitted length.
+pub type Beat = Int where 0 <= it <= 72
+
+pub type Plan { pub readonly stops: List<Beat> = [] }
+  claim every i in 0..@stops.size { @stops[i] >= 1 }
+  claim every i in 0..@stops.size {
+    every j in 0..i { @stops[j] < @stops[i] }
+  }
+
+pub fn Plan.new() -> Plan { Plan {} }
+
+pub fn Plan.stops_at(self, beat: Beat) -> Bool { @stops.has(beat) }
+
+// The beat of the last stop, or 0 if there isn't one.
+pub fn Plan.end(self) -> Beat { @stops.last() else 0 }
+
+// Where the music that leads up to this stop begins. It may be the stop that's to be planned next.
+pub fn Plan.music_start(self, index: Size) -> Beat {
+  require index <= @stops.size
+
+  if index == 0 { 0 } else { @stops[index - 1] }
+}
+
+pub fn Plan.music_length(self, index: Size) -> Int {
+  require index < @stops.size
+
+  @stops[index] - @music_start(index)
+}
+
+pub fn Plan.add(edit self, beat: Beat) {
+  require beat >= 1 and not @stops_at(beat)
+
+  claim @stops.size == old @stops.size + 1
+  claim every other: Beat {
+    @stops.has(other) == (other == beat or (old @stops).has(other))
+  }
+
+  index = @stops.find_where(stop => stop > beat) else @stops.size
+  @stops.insert(index, beat)
+}
