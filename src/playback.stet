@@ -1,7 +1,7 @@
 // What happens when a plan is tried at a party, and whether it wins.
 //
 // Every scene is worked out afresh from the party and the plan, so rewinding has nothing to undo.
-import ./party { Party }
+import ./party { Party, Seat }
 import ./plan { Beat, Plan }
 import ./scene { Scene }
 
@@ -74,4 +74,82 @@ pub fn wins(party: Party, plan: Plan) -> Bool {
   }
 
   true
+}
+
+// Two plans that agree up to a beat show the same scene at that beat, however far each is played.
+pub proof fn the_past_never_changes(
+  party: Party,
+  a: Plan,
+  b: Plan,
+  a_last: Beat,
+  b_last: Beat,
+  beat: Beat,
+) {
+  require beat <= a_last and beat <= b_last
+  require every earlier: Beat {
+    if earlier <= beat { a.stops.has(earlier) == b.stops.has(earlier) }
+  }
+
+  claim scenes(party, a, a_last)[beat] == scenes(party, b, b_last)[beat]
+
+  if beat > 0 {
+    the_past_never_changes(party, a, b, a_last, b_last, beat - 1)
+  }
+}
+
+// The parcel has lost as many layers as there have been stops, so it can't run out early.
+pub proof fn one_layer_for_each_stop(
+  party: Party,
+  plan: Plan,
+  last: Beat,
+  beat: Beat,
+  count: Size,
+) {
+  require beat <= last and count <= plan.stops.size
+  require every i in 0..plan.stops.size { (plan.stops[i] <= beat) == (i < count) }
+
+  claim scenes(party, plan, last)[beat].winners.size == count
+
+  if beat > 0 {
+    earlier = if plan.stops.has(beat) { count - 1 } else { count }
+    one_layer_for_each_stop(party, plan, last, beat - 1, earlier)
+  }
+}
+
+// A win is fair: no child goes without, and no child has two.
+pub proof fn a_win_is_one_treat_each(party: Party, plan: Plan) {
+  require wins(party, plan)
+
+  claim every seat in 0..party.cards.size {
+    scene_at(party, plan, plan.end()).winners.count(winner => winner == seat) == 1
+  }
+
+  one_layer_for_each_stop(party, plan, plan.end(), plan.end(), plan.stops.size)
+  one_each(scene_at(party, plan, plan.end()).winners)
+}
+
+proof fn one_each(winners: [Seat]) {
+  require every seat in 0..winners.size { winners.has(seat) }
+
+  claim every seat in 0..winners.size { winners.count(winner => winner == seat) == 1 } by {
+    a_second_treat_needs_an_extra_layer(winners, winners.size, seat)
+  }
+}
+
+proof fn a_second_treat_needs_an_extra_layer(winners: [Seat], seats: Int, seat: Int) {
+  require seats >= 0 and seat >= 0
+  require every other in 0..seats { winners.has(other) }
+
+  claim winners.count(winner => winner < seats)
+    >= seats + if seat < seats { winners.count(winner => winner == seat) - 1 } else { 0 }
+
+  if seats > 0 {
+    a_second_treat_needs_an_extra_layer(winners, seats - 1, seat)
+    count_one_more_seat(winners, seats - 1)
+  }
+}
+
+proof fn count_one_more_seat(winners: [Seat], seat: Int) {
+  claim winners.count(winner => winner < seat + 1)
+    == winners.count(winner => winner < seat) + winners.count(winner => winner == seat)
 }

@@ -1,4 +1,3 @@
-import ./party { Seat }
 import ./samples { plan_of, small_party }
 
 fn winners(stops: [Beat]) -> List<Seat> {
