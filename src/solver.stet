@@ -27,8 +27,10 @@ fn explore(party: Party, so_far: Plan, start: Scene, edit found: Survey) {
 
     is_dead_end = false
     var longer = copy so_far
+
+    // allow(slow-guard): a plan has at most eight stops.
     longer.add(so_far.end() + length)
-    explore(party, longer, scene.after_stop(), edit found)
+    explore(party, longer, (copy scene).after_stop(), edit found)
   }
 
   if is_dead_end { found.dead_ends += 1 }

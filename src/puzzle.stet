@@ -1,0 +1,108 @@
+// Makes up parties that can be won, and that take some thought.
+import random { Rng }
+import ./party { Card, Habit, Headcount, Party, PermittedLength }
+import ./plan { Plan }
+import ./playback
+import ./solver
+
+pub type Level = Int where 1 <= it <= 6
+pub const last_level: Level = 6
+
+// With the level, this picks a party. It's short so that a player can pass it on to a friend.
+pub type Seed = Int where 1 <= it <= 9999
+pub const last_seed: Seed = 9999
+
+pub type Puzzle { pub readonly party: Party, pub readonly solution: Plan }
+  claim playback.wins(@party, @solution)
+
+data Recipe {
+  headcount: Headcount,
+  // The children can have this many of `habits_by_difficulty`.
+  habit_count: Size,
+  max_solutions: Size,
+  min_dead_ends: Size,
+}
+
+const habits_by_difficulty: List<Habit> = [
+  :passes,
+  :clings,
+  :throws,
+  :skips_one,
+  :sends_back,
+  :gloats,
+  :skips_winners,
+]
+
+table recipe(level: Level) -> Recipe {
+  1 => Recipe { headcount: 4, habit_count: 4, max_solutions: 4, min_dead_ends: 2 }
+  2 => Recipe { headcount: 5, habit_count: 5, max_solutions: 3, min_dead_ends: 5 }
+  3 => Recipe { headcount: 6, habit_count: 6, max_solutions: 3, min_dead_ends: 10 }
+  4 => Recipe { headcount: 6, habit_count: 7, max_solutions: 2, min_dead_ends: 15 }
+  5 => Recipe { headcount: 7, habit_count: 7, max_solutions: 2, min_dead_ends: 25 }
+  6 => Recipe { headcount: 8, habit_count: 7, max_solutions: 1, min_dead_ends: 40 }
+}
+
+// The seats run alphabetically, so a child's initial is enough to find them in the circle.
+const names_by_seat = [
+  ["Ada", "Amir", "Arlo"],
+  ["Bea", "Ben", "Bo"],
+  ["Cai", "Cleo", "Cora"],
+  ["Dev", "Dina", "Dot"],
+  ["Eli", "Esme", "Ezra"],
+  ["Fay", "Femi", "Finn"],
+  ["Gia", "Gus", "Gwen"],
+  ["Hal", "Hana", "Hugo"],
+]
+
+// The same level and seed always give the same puzzle.
+pub fn Puzzle.generate(level: Level, seed: Seed) -> Puzzle {
+  wanted = recipe(level)
+  var rng = random.stream(seed, level)
+  loop {
+    party = draw_party(wanted, edit rng)
+    found = solver.survey(party)
+    solution = found.solutions.first() else continue
+    if found.solutions.size > wanted.max_solutions { continue }
+    if found.dead_ends < wanted.min_dead_ends or is_obvious(party, found.solutions) { continue }
+
+    if not playback.wins(party, solution) { panic("the solver's plan doesn't win") }
+    return Puzzle { party, solution }
+  }
+}
+
+// Every party has a child who clings and another who throws.
+fn draw_party(wanted: Recipe, edit rng: Rng) -> Party {
+  habits = habits_by_difficulty[..wanted.habit_count]
+  var usual_habits: List<Habit> = [:clings, :throws]
+  while usual_habits.size < wanted.headcount {
+    // Plain passing is common, so that the parcel still goes around.
+    usual_habits.push(if rng.below(2) == 0 { :passes } else { pick(habits, edit rng) })
+  }
+
+  rng.shuffle(edit usual_habits)
+  var cards = List<Card>()
+  for seat, usual in usual_habits {
+    name = pick(names_by_seat[seat], edit rng)
+    after_win = pick(habits.filter(habit => habit != usual), edit rng)
+    cards.push(Card { name, usual, after_win })
+  }
+
+  shortest = PermittedLength(rng.between(2, 3))
+  Party { cards, shortest, longest: shortest + 2 }
+}
+
+fn pick<T: Copy>(choices: [T], edit rng: Rng) -> T { choices[rng.below(choices.size)] }
+
+// Whether she'd win just by stopping as soon as she may on any child who has no treat.
+fn is_obvious(party: Party, solutions: [Plan]) -> Bool {
+  solutions.any(solution => {
+    shown = playback.scenes(party, solution, solution.end())
+    for index, stop in solution.stops {
+      for beat in solution.music_start(index) + party.shortest..stop {
+        if not shown[beat].has_treat(shown[beat].holder) { return false }
+      }
+    }
+
+    true
+  })
+}
