@@ -41,3 +41,32 @@ pub fn Plan.add(edit self, beat: Beat) {
   index = @stops.find_where(stop => stop > beat) else @stops.size
   @stops.insert(index, beat)
 }
+
+pub fn Plan.remove(edit self, index: Size) {
+  require index < @stops.size
+
+  claim @stops == (old @stops)[..index] + (old @stops)[index + 1..]
+
+  @stops.remove(index)
+}
+
+pub fn Plan.keep_first(edit self, count: Size) {
+  require count <= @stops.size
+
+  claim @stops == (old @stops)[..count]
+
+  @stops.truncate(count)
+}
+
+// Moves a stop and all those after it, so that only one stretch of music changes its length.
+pub fn Plan.shift(edit self, index: Size, beats: Int) {
+  require index < @stops.size and -1 <= beats <= 1
+  require @music_length(index) + beats >= 1 and @end() + beats <= 72
+
+  claim @stops.size == old @stops.size
+  claim every i in 0..@stops.size {
+    @stops[i] == (old @stops)[i] + if i >= index { beats } else { 0 }
+  }
+
+  for i in index..@stops.size { @stops[i] += beats }
+}

@@ -1,0 +1,77 @@
+import ./puzzle { Level, Seed }
+
+// This party has four children, and music of 2 to 4 beats.
+fn game_with(stops: [Beat]) -> Game {
+  var game = Game.new(Puzzle.generate(1, 1))
+  for stop in stops {
+    game.seek(stop)
+    game.toggle_stop()
+  }
+
+  game
+}
+
+test "a stop can be added anywhere in the music, and taken away again" {
+  var game = game_with([6, 2, 4])
+  expect game.plan.stops == [2, 4, 6] and game.scene().winners.size == 2
+  game.toggle_stop()
+  expect game.plan.stops == [2, 6] and game.scene().winners.size == 1
+  game.seek(0)
+  expect game.toggle_stop() fails :music_not_started
+}
+
+test "the party ends with its last layer, or with the song" {
+  var game = game_with([2, 4, 6, 8])
+  game.seek(99)
+  expect game.playhead == 8
+  game.seek(7)
+  expect game.toggle_stop() fails :no_layer_left
+
+  game.clear_from_playhead()
+  game.seek(99)
+  expect game.plan.stops == [2, 4, 6] and game.playhead == 16
+}
+
+test "she can jump from stop to stop" {
+  var game = game_with([2, 5])
+  game.seek_next_stop()
+  expect game.playhead == 5
+  game.seek_previous_stop()
+  expect game.playhead == 2
+  game.seek_previous_stop()
+  expect game.playhead == 0
+  game.seek_next_stop()
+  expect game.playhead == 2
+}
+
+test "moving a stop takes the later ones with it" {
+  var game = game_with([2, 4, 7])
+  game.seek(5)
+  game.nudge_stop(:later)
+  expect game.plan.stops == [2, 5, 8] and game.playhead == 5
+  game.nudge_stop(:earlier)
+  game.nudge_stop(:earlier)
+  expect game.plan.stops == [2, 3, 6] and game.playhead == 3
+  expect game.nudge_stop(:earlier) fails :no_room
+  game.seek(1)
+  expect game.nudge_stop(:later) fails :no_stop
+}
+
+test "a stop can't be pushed past the end of the song" {
+  var game = game_with([16, 3])
+  expect game.nudge_stop(:later) fails :no_room
+}
+
+test "the known solution can be entered, and wins at its last stop" (level: Level, seed: Seed) {
+  made = Puzzle.generate(level, seed)
+  var game = Game.new(made)
+  for stop in made.solution.stops {
+    expect not game.is_won()
+    game.seek(stop)
+    game.toggle_stop()
+  }
+
+  expect game.is_won()
+  game.seek(game.playhead - 1)
+  expect not game.is_won()
+}
