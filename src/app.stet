@@ -1,17 +1,19 @@
 // The state of the interface, and what the player can do to it.
-import ./party { Card, Party }
-import ./scene { Scene }
+import ./game { Game }
+import ./puzzle { Level, Puzzle, Seed }
 
-pub data App { party: Party, scene: Scene = Scene {} }
+pub data App { level: Level, seed: Seed, game: Game }
 
-pub fn App.new() -> App {
-  cards: List<Card> = [
-    Card { name: "Ada", usual: :passes, after_win: :skips_one },
-    Card { name: "Ben", usual: :clings, after_win: :passes },
-    Card { name: "Cleo", usual: :passes, after_win: :sends_back },
-    Card { name: "Dev", usual: :throws, after_win: :passes },
-  ]
-  App { party: Party { cards, shortest: 2, longest: 4 } }
+pub type Command = step_forward | step_back | toggle_stop
+
+pub fn App.new(level: Level, seed: Seed) -> App {
+  App { level, seed, game: Game.new(Puzzle.generate(level, seed)) }
 }
 
-pub fn App.step(edit self) { @scene = @scene.after_beat(@party) }
+pub fn App.obey(edit self, command: Command) {
+  match command {
+    :step_forward => @game.seek(@game.playhead + 1)
+    :step_back => @game.seek(@game.playhead - 1)
+    :toggle_stop => @game.toggle_stop() catch _ {}
+  }
+}

@@ -7,10 +7,16 @@ import screen_io { ScreenIo }
 import terminal
 import extra/term_ui as ui
 import ./app { App }
+import ./puzzle
 import ./view
 
 // Time the music so that every child unwraps a layer.
-data Options is cli.Cli {}
+data Options {
+  level: puzzle.Level = 1,  // from 1 (four children) to 6 (eight)
+  party: puzzle.Seed?,      // which party, from 1 to 9999, in place of a random one
+}
+
+Options is cli.Cli { level as "-l --level N", party as "-p --party N" }
 
 // How long the program has to finish after a signal such as SIGTERM.
 const time_to_stop = 5s
@@ -29,8 +35,8 @@ fn run_on_screen(edit app: App) -> ui.Ending {
 }
 
 fn main() -> u8 {
-  _ = cli.read<Options>("parcel") catch e { return cli.report(e) }
-  var app = App.new()
+  options = cli.read<Options>("parcel") catch e { return cli.report(e) }
+  var app = App.new(options.level, options.party else (1 + Random.below(puzzle.last_seed)))
   ending = run_on_screen(edit app) catch e {
     return io.report(1, "parcel: can't use the terminal: {e}")
   }

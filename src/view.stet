@@ -1,10 +1,42 @@
 // What the screen shows, and what each key does.
 import extra/term_ui as ui
-import ./app { App }
+import extra/tui { Frame, Key, Style }
+import ./app { App, Command }
+import ./circle
+import ./stage
+
+const bindings: List<(Key, Command)> = [
+  (:right, :step_forward),
+  (:left, :step_back),
+  (:char(' '), :toggle_stop),
+]
 
 pub fn show(edit app: App) {
-  ui.label("{app.party.cards[app.scene.holder].name} has the parcel.")
-  if ui.is_pressed(:right, help: "step") { app.step() }
-  if ui.is_pressed(:char('q'), help: "quit") { ui.quit() }
-  ui.key_help()
+  ui.canvas((edit screen) => draw_screen(edit screen, app))
+  for (key, command) in bindings {
+    if ui.is_pressed(key) { app.obey(command) }
+  }
+
+  if ui.is_pressed(:char('q')) { ui.quit() }
+}
+
+fn draw_screen(edit screen: Frame, app: App) {
+  if screen.columns < stage.columns or screen.rows < stage.rows {
+    screen.put(0, 0, "The party needs {stage.columns}×{stage.rows}.", stage.strong)
+    screen.put(0, 1, "Enlarge the window, or q to quit.", stage.plain)
+    return
+  }
+
+  var frame = Frame.new((stage.columns, stage.rows))
+  draw_title(edit frame, app)
+  circle.draw(edit frame, app.game)
+  screen.put_frame((screen.columns - stage.columns) / 2, (screen.rows - stage.rows) / 2, frame)
+}
+
+fn draw_title(edit frame: Frame, app: App) {
+  party = app.game.puzzle.party
+  title = " Rigging Pass the Parcel · level {app.level}, party {app.seed}"
+  rule = "Stop every {party.shortest} to {party.longest} beats "
+  gap = " ".repeat(stage.columns - title.char_count() - rule.char_count())
+  frame.put(0, 0, "{title}{gap}{rule}", Style { bold: true, reverse: true })
 }
