@@ -61,7 +61,7 @@ fn draw_card(edit frame: Frame, party: Party, now: Scene, seat: Seat) {
 
   card = party.cards[seat]
   frame.put(column + 2, row, " {card.name} ({face(party, now, seat)}) ", stage.child_style(seat))
-  treats = now.winners.count(winner => winner == seat)
+  treats = now.treats(seat)
   if treats > 0 {
     stars = if treats == 1 { " ★ " } else { " ★×{treats} " }
     style = if treats == 1 { stage.good } else { stage.bad }

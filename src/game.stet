@@ -49,9 +49,7 @@ pub fn Game.seek(edit self, beat: Int) {
   @playhead = beat.clamp(0, @end())
 }
 
-pub fn Game.seek_previous_stop(edit self) {
-  @seek(@plan.stops.last_where(stop => stop < @playhead) else 0)
-}
+pub fn Game.seek_previous_stop(edit self) { @seek(@plan.latest_stop(@playhead - 1)) }
 
 pub fn Game.seek_next_stop(edit self) {
   if @plan.stops.first_where(stop => stop > @playhead) is some(stop) { @seek(stop) }

@@ -17,6 +17,9 @@ pub fn Plan.stops_at(self, beat: Beat) -> Bool { @stops.has(beat) }
 // The beat of the last stop, or 0 if there isn't one.
 pub fn Plan.end(self) -> Beat { @stops.last() else 0 }
 
+// The last stop at or before this beat, or 0 if there isn't one.
+pub fn Plan.latest_stop(self, beat: Int) -> Beat { @stops.last_where(stop => stop <= beat) else 0 }
+
 // Where the music that leads up to this stop begins. It may be the stop that's to be planned next.
 pub fn Plan.music_start(self, index: Size) -> Beat {
   require index <= @stops.size

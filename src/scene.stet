@@ -17,6 +17,8 @@ pub data Scene {
 
 pub fn Scene.has_treat(self, seat: Seat) -> Bool { @winners.has(seat) }
 
+pub fn Scene.treats(self, seat: Seat) -> Size { @winners.count(winner => winner == seat) }
+
 pub fn Scene.has_just_won(self, seat: Seat) -> Bool { @winners.last() == some(seat) }
 
 pub fn Scene.layers_left(self, party: Party) -> Int { party.headcount() - @winners.size }

@@ -4,11 +4,20 @@ import extra/tui { Frame, Key, Style }
 import ./app { App, Command }
 import ./circle
 import ./stage
+import ./timeline
 
 const bindings: List<(Key, Command)> = [
   (:right, :step_forward),
   (:left, :step_back),
+  (:down, :next_stop),
+  (:up, :previous_stop),
+  (:char('r'), :rewind),
+  (:home, :rewind),
   (:char(' '), :toggle_stop),
+  (:char('-'), :nudge(:earlier)),
+  (:char('+'), :nudge(:later)),
+  (:char('='), :nudge(:later)),
+  (:char('x'), :clear),
 ]
 
 pub fn show(edit app: App) {
@@ -30,6 +39,7 @@ fn draw_screen(edit screen: Frame, app: App) {
   var frame = Frame.new((stage.columns, stage.rows))
   draw_title(edit frame, app)
   circle.draw(edit frame, app.game)
+  timeline.draw(edit frame, app.game)
   screen.put_frame((screen.columns - stage.columns) / 2, (screen.rows - stage.rows) / 2, frame)
 }
 

@@ -38,3 +38,38 @@ test "a small window gets a message in place of half a party" {
   var app = App.new(1, 1)
   expect press(edit app, "", each((79, 24), (80, 23), (30, 2))).contains("The party needs 80×24.")
 }
+
+// The timeline's rows, with single spaces between their marks.
+fn timeline_rows(screen: Str) -> List<Text> {
+  screen.lines()[18..20].map(line => line.words().list().join(" "))
+}
+
+test "the timeline shows who has the parcel, as far as she has planned or stepped" {
+  expect timeline_rows(screen_after(">>> >> r"))
+    == ["Parcel A C C D D A", "Music ├ ♪ ♪ ★ ♪ ★ · · · · · · · · · · ·"]
+  expect timeline_rows(screen_after(">>"))[0] == "Parcel A C C"
+}
+
+test "the timeline marks a suspicious stop, and a second treat" {
+  expect timeline_rows(screen_after("> >>>>> "))[1].starts_with("Music ├ ! ♪ ♪ ♪ ♪ ! ·")
+  expect timeline_rows(screen_after(">> >> "))[1].starts_with("Music ├ ♪ ★ ♪ × ·")
+}
+
+test "the permitted beats for the next stop are underlined" {
+  lines = screen_after(">>> ").lines()
+  expect lines[17].starts_with(" Beat   0   1   2   3   4   5   6   7   8")
+  expect lines[20].trim_end() == "                    ▲       ═════════"
+}
+
+test "the keys move, nudge and clear stops" {
+  expect screen_after(">> >> \x1b[A+\x1b[B") == screen_after(">>> >> ")
+  expect screen_after(">>> >> -") == screen_after(">>> > ")
+  expect screen_after(">> >> rx") == screen_after("")
+}
+
+test "a long timeline scrolls to keep the playhead in sight" {
+  var app = App.new(6, 1)
+  expect press(edit app, "").contains("›")
+  for _ in 0..40 { expect press(edit app, ">").contains("▲") }
+  expect app.game.playhead == 40 and press(edit app, "").contains("‹")
+}
