@@ -10,6 +10,7 @@ pub const faint = Style { dim: true }
 pub const strong = Style { bold: true }
 pub const good = Style { color: :green, bold: true }
 pub const bad = Style { color: :red, bold: true }
+pub const notice = Style { color: :cyan, bold: true }
 
 // Middle tones, which can be read on a light or a dark terminal.
 const party_colors: [u8; 8] = [203, 208, 178, 71, 37, 33, 135, 205]

@@ -3,6 +3,7 @@ import extra/term_ui as ui
 import extra/tui { Frame, Key, Style }
 import ./app { App, Command }
 import ./circle
+import ./commentary
 import ./stage
 import ./timeline
 
@@ -40,6 +41,7 @@ fn draw_screen(edit screen: Frame, app: App) {
   draw_title(edit frame, app)
   circle.draw(edit frame, app.game)
   timeline.draw(edit frame, app.game)
+  draw_commentary(edit frame, app)
   screen.put_frame((screen.columns - stage.columns) / 2, (screen.rows - stage.rows) / 2, frame)
 }
 
@@ -49,4 +51,18 @@ fn draw_title(edit frame: Frame, app: App) {
   rule = "Stop every {party.shortest} to {party.longest} beats "
   gap = " ".repeat(stage.columns - title.char_count() - rule.char_count())
   frame.put(0, 0, "{title}{gap}{rule}", Style { bold: true, reverse: true })
+}
+
+fn draw_commentary(edit frame: Frame, app: App) {
+  frame.put(1, 21, commentary.event(app.game), stage.strong)
+  if app.notice is some(notice) { return frame.put(1, 22, notice, stage.notice) }
+
+  remark = commentary.outlook(app.game)
+  style = match remark.mood {
+    :calm => stage.plain
+    :trouble => stage.bad
+    :triumph => stage.good
+  }
+
+  frame.put(1, 22, remark.text, style)
 }

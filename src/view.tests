@@ -73,3 +73,35 @@ test "a long timeline scrolls to keep the playhead in sight" {
   for _ in 0..40 { expect press(edit app, ">").contains("▲") }
   expect app.game.playhead == 40 and press(edit app, "").contains("‹")
 }
+
+test "the commentary tells each beat" {
+  expect screen_after("").contains("It's Arlo's birthday, and the parcel has 4 layers")
+  expect screen_after(">").contains("Arlo throws it across to Cai.")
+  expect screen_after(">>").contains("Cai clings to the parcel.")
+  expect screen_after(">>> ").contains("Cai finally lets Dev have it. Stop! Dev unwraps a toffee.")
+  expect screen_after(">> >").contains("Cai reaches past a child to Arlo.")
+}
+
+test "the commentary says whether the music could stop here" {
+  expect screen_after(">").contains("played for 1 beat. It's too soon to stop.")
+  expect screen_after(">>").contains("You could stop it on Cai.")
+  expect screen_after(">> >>").contains("Cai already has a treat.")
+  expect screen_after(">>>>>").contains("played for 5 beats. People are staring.")
+}
+
+test "the first mistake is named until she rewinds past it" {
+  expect screen_after("> >>>>> ").contains("Stop 1 looked suspicious: it came after only 1 beat.")
+  expect screen_after(">> >>>>> ").contains("Stop 2 looked suspicious: it took all of 5 beats.")
+  expect screen_after(">> >> >").contains("Stop 2 gave Cai a second treat")
+  expect not screen_after(">> >> <").contains("second treat")
+}
+
+test "a win is announced" {
+  expect screen_after(">>> >> >> >>> ").contains("nobody suspects a thing")
+}
+
+test "a refusal is explained until the next key" {
+  expect screen_after(" ").contains("The music hasn't started yet.")
+  expect screen_after(" >") == screen_after(">")
+  expect screen_after(">> >> >> >> < ").contains("Every layer already has a stop.")
+}
