@@ -1,5 +1,6 @@
 // The state of the interface, and what the player can do to it.
 import ./game { Game, Nudge, Refusal }
+import ./hint
 import ./puzzle { Level, Puzzle, Seed }
 
 pub data App {
@@ -19,6 +20,7 @@ pub type Command =
   | toggle_stop
   | nudge(Nudge)
   | clear
+  | hint
 
 pub fn App.new(level: Level, seed: Seed) -> App {
   App { level, seed, game: Game.new(Puzzle.generate(level, seed)) }
@@ -46,5 +48,6 @@ fn App.carry_out(edit self, command: Command) {
     :toggle_stop => @game.toggle_stop()
     :nudge(nudge) => @game.nudge_stop(nudge)
     :clear => @game.clear_from_playhead()
+    :hint => @notice = hint.words(@game.puzzle, @game.plan)
   }
 }

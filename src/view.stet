@@ -19,6 +19,7 @@ const bindings: List<(Key, Command)> = [
   (:char('+'), :nudge(:later)),
   (:char('='), :nudge(:later)),
   (:char('x'), :clear),
+  (:char('h'), :hint),
 ]
 
 pub fn show(edit app: App) {

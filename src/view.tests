@@ -105,3 +105,7 @@ test "a refusal is explained until the next key" {
   expect screen_after(" >") == screen_after(">")
   expect screen_after(">> >> >> >> < ").contains("Every layer already has a stop.")
 }
+
+test "h gives a hint" {
+  expect screen_after(">>> h").contains("Try stop 2 on beat 5.")
+}

@@ -1,0 +1,34 @@
+import ./plan { Beat }
+import ./puzzle { Level, Seed }
+import ./samples { plan_of }
+
+// This party is won at beats 3, 5, 7 and 10.
+fn hint_after(stops: [Beat]) -> Text { words(Puzzle.generate(1, 1), plan_of(stops)) }
+
+expect hint_after([]) == "Hint: try stop 1 on beat 3."
+expect hint_after([3, 5]) == "Hint: so far, so good. Try stop 3 on beat 7."
+expect hint_after([3, 4, 7]) == "Hint: stop 2 can't lead to a win. Try it on beat 5 instead."
+expect hint_after([3, 5, 7, 10]) == "Hint: this plan wins. Watch it to the end."
+
+test "a hint never asks her to give up a stop that could win" (level: Level, seed: Seed) {
+  made = Puzzle.generate(level, seed)
+  for solution in solver.survey(made.party).solutions {
+    for count in 0..=solution.stops.size {
+      expect nearest_win(made, plan_of(solution.stops[..count])).kept == count
+    }
+  }
+}
+
+test "doing as the hints say wins from any plan" (level: Level, seed: Seed, stops: List<Beat>) {
+  made = Puzzle.generate(level, seed)
+  var planned = plan_of(stops.first_items(made.party.headcount()))
+  for _ in made.party.cards {
+    // A hint's numbers are a stop and its beat.
+    numbers = words(made, planned).words().filter_map(word => word.trim_suffix(".").to_int())
+    [number, beat] = numbers else break
+    planned.keep_first(number - 1)
+    planned.add(beat)
+  }
+
+  expect playback.wins(made.party, planned)
+}
