@@ -9,6 +9,7 @@ pub data App {
   game: Game,
   // An answer to the last command, which is shown until the next.
   notice: Text? = none,
+  is_playing: Bool = false,
 }
 
 pub type Command =
@@ -21,6 +22,7 @@ pub type Command =
   | nudge(Nudge)
   | clear
   | hint
+  | play_or_pause
 
 pub fn App.new(level: Level, seed: Seed) -> App {
   App { level, seed, game: Game.new(Puzzle.generate(level, seed)) }
@@ -28,6 +30,7 @@ pub fn App.new(level: Level, seed: Seed) -> App {
 
 pub fn App.obey(edit self, command: Command) {
   @notice = none
+  if command is not :play_or_pause { @is_playing = false }
   @carry_out(command) catch refusal { @notice = refusal_words(refusal) }
 }
 
@@ -49,5 +52,26 @@ fn App.carry_out(edit self, command: Command) {
     :nudge(nudge) => @game.nudge_stop(nudge)
     :clear => @game.clear_from_playhead()
     :hint => @notice = hint.words(@game.puzzle, @game.plan)
+    :play_or_pause => @play_or_pause()
   }
+}
+
+// Playing by itself goes through the plan, and then as far as the next stop could be.
+fn App.has_more_to_play(self) -> Bool {
+  @game.playhead < min(@game.end(), @game.plan.end() + @game.puzzle.party.longest)
+}
+
+fn App.play_or_pause(edit self) {
+  @is_playing = not @is_playing
+  if @is_playing and not @has_more_to_play() { @game.seek(0) }
+}
+
+// How long the beat at the playhead stays on the screen. A stop leaves time for the unwrapping.
+pub fn App.beat_time(self) -> Duration {
+  if @game.plan.stops_at(@game.playhead) { 1500ms } else { 700ms }
+}
+
+pub fn App.play_beat(edit self) {
+  @game.seek(@game.playhead + 1)
+  @is_playing = @has_more_to_play()
 }

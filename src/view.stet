@@ -20,6 +20,7 @@ const bindings: List<(Key, Command)> = [
   (:char('='), :nudge(:later)),
   (:char('x'), :clear),
   (:char('h'), :hint),
+  (:enter, :play_or_pause),
 ]
 
 pub fn show(edit app: App) {
@@ -27,6 +28,9 @@ pub fn show(edit app: App) {
   for (key, command) in bindings {
     if ui.is_pressed(key) { app.obey(command) }
   }
+
+  // The timer is named after the beat, so that each beat gets its own full time.
+  if app.is_playing and ui.after("beat {app.game.playhead}", app.beat_time()) { app.play_beat() }
 
   if ui.is_pressed(:char('q')) { ui.quit() }
 }

@@ -1,10 +1,13 @@
 // A Session runs the view with no terminal.
 import ./puzzle { Level, Seed }
 
-// Types these keys, where > and < stand for the right and left arrows, and returns the screen.
+// In these tests, > and < stand for the right and left arrows.
+fn with_arrows(keys: Str) -> Text { keys.replace(">", "\x1b[C").replace("<", "\x1b[D") }
+
+// Types these keys, and returns the screen.
 fn press(edit app: App, keys: Str, size: (Int, Int) = (80, 24)) -> Text {
   var session = ui.Session.new(size)
-  session.send_keys(keys.replace(">", "\x1b[C").replace("<", "\x1b[D"))
+  session.send_keys(with_arrows(keys))
   session.render((edit provider) => with ui.View = edit provider { show(edit app) }).text()
 }
 
@@ -108,4 +111,36 @@ test "a refusal is explained until the next key" {
 
 test "h gives a hint" {
   expect screen_after(">>> h").contains("Try stop 2 on beat 5.")
+}
+
+// Types these keys, lets this many tenths of a second pass, and returns the state.
+fn app_after_waiting(keys: Str, tenths: Int) -> App {
+  var app = App.new(1, 1), session = ui.Session.new((80, 24))
+  session.send_keys(with_arrows(keys))
+  for _ in 0..=tenths {
+    _ = session.render((edit provider) => with ui.View = edit provider { show(edit app) })
+    session.advance(100ms)
+  }
+
+  app
+}
+
+test "Enter plays the party, and lingers on each stop" {
+  expect app_after_waiting(">>> r\r", 21).game.playhead == 3
+  expect app_after_waiting(">>> r\r", 35).game.playhead == 3
+  expect app_after_waiting(">>> r\r", 36).game.playhead == 4
+}
+
+test "playing pauses before the music gets suspiciously long" {
+  app = app_after_waiting(">>> r\r", 100)
+  expect app.game.playhead == 7 and not app.is_playing
+}
+
+test "any key pauses" {
+  expect app_after_waiting(">\r" + each("\r", " ", "h"), 20).game.playhead == 1
+}
+
+test "Enter at the end plays it all again" {
+  expect app_after_waiting(">>> >> >> >>> \r", 7).game.playhead == 1
+  expect app_after_waiting(">>> >> >> >>> \r", 100).game.is_won()
 }
