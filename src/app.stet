@@ -1,7 +1,8 @@
 // The state of the interface, and what the player can do to it.
 import ./game { Game, Nudge, Refusal }
 import ./hint
-import ./puzzle { Level, Puzzle, Seed }
+import ./playback
+import ./puzzle { Level, Puzzle, Seed, last_level, last_seed }
 
 pub data App {
   level: Level,
@@ -10,6 +11,8 @@ pub data App {
   // An answer to the last command, which is shown until the next.
   notice: Text? = none,
   is_playing: Bool = false,
+  // She has just asked for a new party, and been warned that her plan would be lost.
+  is_leaving: Bool = false,
 }
 
 pub type Command =
@@ -23,6 +26,7 @@ pub type Command =
   | clear
   | hint
   | play_or_pause
+  | new_party
 
 pub fn App.new(level: Level, seed: Seed) -> App {
   App { level, seed, game: Game.new(Puzzle.generate(level, seed)) }
@@ -31,6 +35,7 @@ pub fn App.new(level: Level, seed: Seed) -> App {
 pub fn App.obey(edit self, command: Command) {
   @notice = none
   if command is not :play_or_pause { @is_playing = false }
+  if command is not :new_party { @is_leaving = false }
   @carry_out(command) catch refusal { @notice = refusal_words(refusal) }
 }
 
@@ -53,6 +58,7 @@ fn App.carry_out(edit self, command: Command) {
     :clear => @game.clear_from_playhead()
     :hint => @notice = hint.words(@game.puzzle, @game.plan)
     :play_or_pause => @play_or_pause()
+    :new_party => @leave_party()
   }
 }
 
@@ -74,4 +80,17 @@ pub fn App.beat_time(self) -> Duration {
 pub fn App.play_beat(edit self) {
   @game.seek(@game.playhead + 1)
   @is_playing = @has_more_to_play()
+}
+
+// A win leads to the next level. Giving up leads to another party at the same one.
+fn App.leave_party(edit self) {
+  has_won = playback.wins(@game.puzzle.party, @game.plan)
+  if not has_won and not @game.plan.stops.is_empty() and not @is_leaving {
+    @is_leaving = true
+    @notice = "Press n again to give up this plan and go to a new party."
+    return
+  }
+
+  level = if has_won and @level < last_level { @level + 1 } else { @level }
+  self = App.new(level, @seed % last_seed + 1)
 }

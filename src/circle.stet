@@ -1,4 +1,5 @@
 // Draws the children's cards in a circle, with the parcel in front of whoever has it.
+import random
 import extra/tui { Frame, Style }
 import ./game { Game }
 import ./party { Habit, Headcount, Party, Seat }
@@ -7,6 +8,7 @@ import ./scene { Scene }
 import ./stage
 
 const top = 1
+const height = 16
 const card_width = 24
 const middle = stage.columns / 2
 
@@ -22,7 +24,9 @@ table card_corners(headcount: Headcount) -> List<(Int, Int)> {
 pub fn draw(edit frame: Frame, game: Game) {
   party = game.puzzle.party
   now = game.scene()
-  if game.playhead > 0 {
+  if game.is_won() {
+    draw_confetti(edit frame)
+  } else if game.playhead > 0 {
     before = playback.scene_at(party, game.plan, game.playhead - 1)
     draw_trail(edit frame, parcel_spot(party, before.holder), parcel_spot(party, now.holder))
   }
@@ -105,6 +109,18 @@ fn draw_trail(edit frame: Frame, from: (Int, Int), to: (Int, Int)) {
   }
 }
 
+// The seed is fixed, so that the confetti stays put when the screen is drawn again.
+fn draw_confetti(edit frame: Frame) {
+  var rng = random.new(1)
+  for piece in 0..140 {
+    column = rng.below(stage.columns)
+    row = top + rng.below(height)
+    frame.put(column, row, ["*", "•", "~", "°", "+"][piece % 5], Style {
+      color: stage.party_color(piece),
+    })
+  }
+}
+
 // Each layer is wrapped in a different colour.
 fn draw_parcel(edit frame: Frame, spot: (Int, Int), layers: Int) {
   (column, row) = spot
@@ -122,6 +138,13 @@ fn draw_parcel(edit frame: Frame, spot: (Int, Int), layers: Int) {
 }
 
 fn draw_middle(edit frame: Frame, game: Game, now: Scene) {
+  if game.is_won() {
+    return stage.put_centered(edit frame, middle, top + 7, " HOORAY! ", Style {
+      ..stage.good,
+      reverse: true,
+    })
+  }
+
   if game.plan.stops_at(game.playhead) {
     stage.put_centered(edit frame, middle, top + 7, " STOP! ", Style { bold: true, reverse: true })
   } else if game.playhead > 0 {

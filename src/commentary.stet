@@ -45,7 +45,10 @@ fn pass_words(party: Party, before: Scene, after: Scene) -> Text {
 // The earliest thing that has gone wrong by the playhead, or else what to do next.
 pub fn outlook(game: Game) -> Remark {
   if game.is_won() {
-    return Remark { text: "Every child has a treat, and nobody suspects a thing!", mood: :triumph }
+    return Remark {
+      text: "Every child has a treat, and nobody suspects a thing! Press n for more.",
+      mood: :triumph,
+    }
   }
 
   if first_mistake(game) is some(text) { return Remark { text, mood: :trouble } }

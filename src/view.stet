@@ -20,6 +20,7 @@ const bindings: List<(Key, Command)> = [
   (:char('='), :nudge(:later)),
   (:char('x'), :clear),
   (:char('h'), :hint),
+  (:char('n'), :new_party),
   (:enter, :play_or_pause),
 ]
 

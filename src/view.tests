@@ -144,3 +144,26 @@ test "Enter at the end plays it all again" {
   expect app_after_waiting(">>> >> >> >>> \r", 7).game.playhead == 1
   expect app_after_waiting(">>> >> >> >>> \r", 100).game.is_won()
 }
+
+test "a win is celebrated, and n then goes up a level" {
+  expect screen_after(">>> >> >> >>> ").contains("HOORAY!")
+  expect screen_after(">>> >> >> >>> n").contains("level 2, party 2")
+}
+
+test "n asks before it throws away a plan" {
+  expect screen_after("n").contains("level 1, party 2")
+  expect screen_after(">> n").contains("Press n again")
+  expect screen_after(">> n>n").contains("level 1, party 1")
+  expect screen_after(">> nn").contains("level 1, party 2")
+}
+
+test "the last party of the last level leads to the first of that level" {
+  var app = App.new(6, 9999)
+  solution = copy app.game.puzzle.solution
+  for index in 0..8 {
+    _ = press(edit app, ">".repeat(solution.music_length(index)) + " ")
+  }
+
+  expect press(edit app, "").contains("HOORAY!")
+  expect press(edit app, "n").contains("level 6, party 1 ")
+}
