@@ -11,6 +11,7 @@ pub data App {
   // An answer to the last command, which is shown until the next.
   notice: Text? = none,
   is_playing: Bool = false,
+  is_showing_help: Bool = false,
   // She has just asked for a new party, and been warned that her plan would be lost.
   is_leaving: Bool = false,
 }
@@ -27,6 +28,7 @@ pub type Command =
   | hint
   | play_or_pause
   | new_party
+  | help
 
 pub fn App.new(level: Level, seed: Seed) -> App {
   App { level, seed, game: Game.new(Puzzle.generate(level, seed)) }
@@ -59,6 +61,7 @@ fn App.carry_out(edit self, command: Command) {
     :hint => @notice = hint.words(@game.puzzle, @game.plan)
     :play_or_pause => @play_or_pause()
     :new_party => @leave_party()
+    :help => @is_showing_help = true
   }
 }
 

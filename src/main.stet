@@ -12,8 +12,8 @@ import ./view
 
 // Time the music so that every child unwraps a layer.
 data Options {
-  level: puzzle.Level = 1,  // from 1 (four children) to 6 (eight)
-  party: puzzle.Seed?,      // which party, from 1 to 9999, in place of a random one
+  level: puzzle.Level = 1,  // how hard the party is
+  party: puzzle.Seed?,      // which party, in place of a random one
 }
 
 Options is cli.Cli { level as "-l --level N", party as "-p --party N" }

@@ -4,6 +4,7 @@ import extra/tui { Frame, Key, Style }
 import ./app { App, Command }
 import ./circle
 import ./commentary
+import ./help
 import ./stage
 import ./timeline
 
@@ -21,11 +22,13 @@ const bindings: List<(Key, Command)> = [
   (:char('x'), :clear),
   (:char('h'), :hint),
   (:char('n'), :new_party),
+  (:char('?'), :help),
   (:enter, :play_or_pause),
 ]
 
 pub fn show(edit app: App) {
   ui.canvas((edit screen) => draw_screen(edit screen, app))
+  if app.is_showing_help { close_help_at_any_key(edit app) }
   for (key, command) in bindings {
     if ui.is_pressed(key) { app.obey(command) }
   }
@@ -34,6 +37,15 @@ pub fn show(edit app: App) {
   if app.is_playing and ui.after("beat {app.game.playhead}", app.beat_time()) { app.play_beat() }
 
   if ui.is_pressed(:char('q')) { ui.quit() }
+}
+
+// The key does nothing else, unless it's one that quits or suspends.
+fn close_help_at_any_key(edit app: App) {
+  ui.intercept_keys(event => {
+    if event is :key(:char('q'), _) | :key(_, :ctrl) { return false }
+    app.is_showing_help = false
+    true
+  })
 }
 
 fn draw_screen(edit screen: Frame, app: App) {
@@ -45,9 +57,15 @@ fn draw_screen(edit screen: Frame, app: App) {
 
   var frame = Frame.new((stage.columns, stage.rows))
   draw_title(edit frame, app)
-  circle.draw(edit frame, app.game)
-  timeline.draw(edit frame, app.game)
-  draw_commentary(edit frame, app)
+  if app.is_showing_help {
+    help.draw_page(edit frame)
+  } else {
+    circle.draw(edit frame, app.game)
+    timeline.draw(edit frame, app.game)
+    draw_commentary(edit frame, app)
+    help.draw_key_line(edit frame)
+  }
+
   screen.put_frame((screen.columns - stage.columns) / 2, (screen.rows - stage.rows) / 2, frame)
 }
 

@@ -167,3 +167,25 @@ test "the last party of the last level leads to the first of that level" {
   expect press(edit app, "").contains("HOORAY!")
   expect press(edit app, "n").contains("level 6, party 1 ")
 }
+
+test "? shows the help, and the key that closes it does nothing else" {
+  expect screen_after("").contains("? help  q quit")
+  expect screen_after("?").contains("turns the parcel around")
+  expect screen_after(">>?" + each(" ", ">", "?", "z", "\r")) == screen_after(">>")
+}
+
+test "no keys break the screen, or cut a sentence short" (
+  level: Level,
+  seed: Seed,
+  choices: List<u8>,
+) {
+  keys = [
+    ">", ">", ">>>", ">>> ", "<", " ", " ", "\x1b[A", "\x1b[B", "r", "-", "+", "x", "h", "\r", "n",
+  ]
+  var app = App.new(level, seed)
+  for choice in choices.first_items(60) {
+    screen = press(edit app, keys[choice % keys.size])
+    expect screen.contains("▲") and screen.contains(commentary.event(app.game))
+    expect screen.contains(app.notice else commentary.outlook(app.game).text)
+  }
+}

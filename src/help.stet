@@ -1,0 +1,74 @@
+// The page that explains the game, and the line of keys that's always shown.
+import extra/tui { Frame }
+import ./stage
+
+const aim = [
+  "When the music stops, whoever has the parcel unwraps a layer and gets a treat.",
+  "There's a layer for each child. Plan the stops so that every child gets one,",
+  "and keep each stretch of music to a permitted length, or people will notice.",
+]
+
+const habits = [
+  ("passes it on", "hands it to the next child"),
+  ("clings, gloats", "keeps it for 1 or 2 extra beats, and then passes it on"),
+  ("throws", "throws it to the child who is named"),
+  ("skips a child", "hands it to the next child but one"),
+  ("sends it back", "turns the parcel around, and it stays going that way"),
+  ("skips winners", "takes it to the next child with no treat, or else passes it on"),
+  ("won: …", "what the child does from winning until the next stop"),
+]
+
+const marks = [
+  ("★  ×  !", "a first treat, a second treat, and a suspicious stop"),
+  ("═══", "where the next stop is permitted"),
+]
+
+const keys = [
+  ("← →", "step a beat"),
+  ("↑ ↓", "jump back or on to a stop"),
+  ("r", "rewind to the start"),
+  ("Enter", "play or pause"),
+  ("h", "hint"),
+  ("Space", "stop here, or take it back"),
+  ("- +", "move a stop and those after it"),
+  ("x", "clear the stops from here on"),
+  ("n", "new party"),
+  ("q", "quit"),
+]
+
+const main_keys = [
+  ("←→", "step"),
+  ("Space", "stop"),
+  ("-+", "move"),
+  ("x", "clear"),
+  ("Enter", "play"),
+  ("h", "hint"),
+  ("?", "help"),
+  ("q", "quit"),
+]
+
+pub fn draw_page(edit frame: Frame) {
+  for index, line in aim { frame.put(1, 2 + index, line, stage.plain) }
+  draw_terms(edit frame, 1, 6, 16, habits)
+  draw_terms(edit frame, 1, 14, 16, marks)
+  draw_terms(edit frame, 1, 17, 7, keys[..5])
+  draw_terms(edit frame, 41, 17, 7, keys[5..])
+  frame.put(1, stage.rows - 1, "Press any key to go back to the party.", stage.notice)
+}
+
+fn draw_terms(edit frame: Frame, column: Int, row: Int, indent: Int, terms: [(Str, Str)]) {
+  for index, (term, meaning) in terms {
+    frame.put(column, row + index, term, stage.strong)
+    frame.put(column + indent, row + index, meaning, stage.plain)
+  }
+}
+
+pub fn draw_key_line(edit frame: Frame) {
+  var column = 1
+  for (key, action) in main_keys {
+    frame.put(column, stage.rows - 1, key, stage.strong)
+    column += key.char_count() + 1
+    frame.put(column, stage.rows - 1, action, stage.faint)
+    column += action.char_count() + 2
+  }
+}
