@@ -95,7 +95,7 @@ fn draw_habit(edit frame: Frame, column: Int, row: Int, words: Str, applies: Boo
 // The middle of the parcel's lid, on a smaller circle inside the cards.
 fn parcel_spot(party: Party, seat: Seat) -> (Int, Int) {
   (column, row) = card_corners(party.headcount())[seat]
-  (middle + (column + card_width / 2 - middle) * 45 / 100, top + 4 + row / 2)
+  (middle + (column + card_width / 2 - middle) * 2 / 5, top + 4 + row / 2)
 }
 
 // Dots the way that the parcel has just come.

@@ -36,3 +36,15 @@ test "it says so if there's no terminal" {
   Terminal.attached = false
   expect main() == 1 and Log.lines.any(line => line.contains("can't use the terminal"))
 }
+
+test "the options choose the party" {
+  run_as_written()
+  Env.arguments = ["--level", "6", "--party", "9999"]
+  Stdin.after(1s, "q")
+  expect main() == 0 and Stdout.out.contains("level 6, party 9999")
+}
+
+test "a level or a party that doesn't exist is refused" {
+  Env.arguments = each(["-l", "0"], ["-l", "7"], ["-p", "0"], ["-p", "10000"])
+  expect main() == 2 and Stdout.out.is_empty()
+}

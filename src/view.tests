@@ -189,3 +189,8 @@ test "no keys break the screen, or cut a sentence short" (
     expect screen.contains(app.notice else commentary.outlook(app.game).text)
   }
 }
+
+test "the parcel doesn't cover the corner of the fourth of eight cards" {
+  var app = App.new(6, 7)
+  expect press(edit app, "> > >").contains("┏━ Dev (*o*)")
+}
