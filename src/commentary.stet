@@ -72,7 +72,7 @@ pub fn outlook(game: Game) -> Remark {
     :natural if now.has_treat(now.holder) => Remark {
       text: "{played} {holder} already has a treat.",
     }
-    :natural => Remark { text: "{played} You could stop it on {holder}." }
+    :natural => Remark { text: "{played} {holder} is waiting for a treat." }
   }
 }
 

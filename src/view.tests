@@ -87,7 +87,7 @@ test "the commentary tells each beat" {
 
 test "the commentary says whether the music could stop here" {
   expect screen_after(">").contains("played for 1 beat. It's too soon to stop.")
-  expect screen_after(">>").contains("You could stop it on Cai.")
+  expect screen_after(">>").contains("Cai is waiting for a treat.")
   expect screen_after(">> >>").contains("Cai already has a treat.")
   expect screen_after(">>>>>").contains("played for 5 beats. People are staring.")
 }
