@@ -145,11 +145,5 @@ proof fn a_second_treat_needs_an_extra_layer(winners: [Seat], seats: Int, seat: 
 
   if seats > 0 {
     a_second_treat_needs_an_extra_layer(winners, seats - 1, seat)
-    count_one_more_seat(winners, seats - 1)
   }
-}
-
-proof fn count_one_more_seat(winners: [Seat], seat: Int) {
-  claim winners.count(winner => winner < seat + 1)
-    == winners.count(winner => winner < seat) + winners.count(winner => winner == seat)
 }
