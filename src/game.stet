@@ -71,6 +71,12 @@ pub fn Game.toggle_stop(edit self) {
 // Moves the latest stop at or before the playhead, which goes with it.
 pub fn Game.nudge_stop(edit self, nudge: Nudge) {
   claim if fails { self == old self }
+  claim @plan.stops.size == (old @plan).stops.size
+  claim if nudge is :later {
+    succeeds
+      == ((old @plan).stops.any(stop => stop <= old @playhead)
+        and (old @plan).end() < song_length(@puzzle.party))
+  }
 
   index = @plan.stops.find_last_where(stop => stop <= @playhead) else fail Refusal.no_stop
   beats = if nudge is :earlier { -1 } else { 1 }

@@ -15,7 +15,12 @@ pub fn Plan.new() -> Plan { Plan {} }
 pub fn Plan.stops_at(self, beat: Beat) -> Bool { @stops.has(beat) }
 
 // The beat of the last stop, or 0 if there isn't one.
-pub fn Plan.end(self) -> Beat { @stops.last() else 0 }
+pub fn Plan.end(self) -> Beat {
+  claim every stop in @stops { stop <= result }
+  claim if @stops.is_empty() { result == 0 } else { @stops.has(result) }
+
+  @stops.last() else 0
+}
 
 // The last stop at or before this beat, or 0 if there isn't one.
 pub fn Plan.latest_stop(self, beat: Int) -> Beat { @stops.last_where(stop => stop <= beat) else 0 }

@@ -37,7 +37,11 @@ fn next_scene(party: Party, before: Scene, is_stop: Bool) -> Scene {
   if is_stop { passed.after_stop() } else { passed }
 }
 
-pub fn scene_at(party: Party, plan: Plan, beat: Beat) -> Scene { scenes(party, plan, beat)[beat] }
+pub fn scene_at(party: Party, plan: Plan, beat: Beat) -> Scene {
+  claim result == scenes(party, plan, beat)[beat]
+
+  scenes(party, plan, beat)[beat]
+}
 
 pub type Timing = too_short | natural | too_long
 
