@@ -16,3 +16,20 @@
 4. Every party that I'm given can be won within the permitted lengths of music.
 5. Rewinding shows me the same party again, and changing a stop never changes what came before it.
 6. A hint never leads me away from a win.
+
+## Other rules
+- The parcel starts with the child at the top, going clockwise. On each beat the child acts first,
+  and then the music stops if it's going to.
+- A throw goes to the child named on the card, and doesn't change the parcel's direction.
+- A child who was clinging or gloating starts counting afresh after a stop.
+- Every party has a child who clings and another who throws, and nobody's two habits are the same.
+- Music may last 2 to 4 beats or 3 to 5, depending on the party.
+- No party can be won just by stopping at the first chance on each child who has no treat. Higher
+  levels have more children or more habits, no more solutions, and more dead ends.
+- A suspicious stop or a second treat is allowed and marked, so that she can see what follows.
+- The timeline ends at the last layer, or else when every layer could have had its longest music.
+- The timeline shows who has the parcel only as far as the last stop or the playhead.
+- A win is announced at its last stop.
+- Playing by itself pauses once the music after the last planned stop is as long as is permitted.
+- `n` goes to the next party number, and has to be pressed twice to give up an unfinished plan.
+- Nothing is saved between runs.
