@@ -3,39 +3,13 @@
 import extra/term_ui as ui
 import ./app { App }
 import ./puzzle { Level, Seed }
+import ./reading { ReadCard, ReadParcel }
 import ./view
 
 fn press(edit app: App, keys: Str) -> Text {
   var session = ui.Session.new((80, 24))
   session.send_keys(keys)
   session.render((edit provider) => with ui.View = edit provider { view.show(edit app) }).text()
-}
-
-data ReadCard { name: Text, usual: Text, after_win: Text }
-
-// The 20 characters of a card's line that begin at this column, without the space around them.
-fn card_line(line: Str, column: Int) -> Text {
-  var text = ""
-  for char in line.char_list()[column..column + 20] { text.push_char(char) }
-  text.trim()
-}
-
-// The cards in alphabetical order, which is clockwise.
-fn read_cards(screen: Str) -> List<ReadCard> {
-  lines = screen.lines()
-  var cards = List<ReadCard>()
-  for row, line in lines {
-    for column, char in line.char_list() {
-      if char is not '╭' and char is not '┏' { continue }
-      cards.push(ReadCard {
-        name: card_line(line, column + 3).cut(' ').0,
-        usual: card_line(lines[row + 1], column + 3),
-        after_win: card_line(lines[row + 2], column + 3).trim_prefix("won: "),
-      })
-    }
-  }
-
-  cards.sorted_by(card => card.name[..])
 }
 
 data Foresight { holder: Int = 0, way: Int = 1, waited: Int = 0, winners: List<Int> = [] }
@@ -62,34 +36,53 @@ fn Foresight.beat(edit self, cards: [ReadCard]) {
   }
 }
 
+fn Foresight.stop(edit self) {
+  @winners.push(@holder)
+  @waited = 0
+}
+
+// `first_cards` are the ones that she read at the start.
+fn check_circle(screen: Str, first_cards: [ReadCard], now: Foresight, is_won: Bool) {
+  cards = reading.read_cards(screen)
+  expect cards.size == first_cards.size
+  for seat, card in cards {
+    first = first_cards[seat]
+    expect (card.name, card.usual, card.after_win) == (first.name, first.usual, first.after_win)
+    expect card.has_heavy_border == (seat == now.holder)
+    expect card.marked_lines == [if now.winners.last() == some(seat) { 1 } else { 0 }]
+    expect card.treats == now.winners.count(winner => winner == seat)
+
+    // This face is how she can tell that a child has already begun to cling or gloat.
+    expect (card.face == "(>_<)") == (seat == now.holder and now.waited > 0)
+  }
+
+  layers = cards.size - now.winners.size
+  expect reading.read_parcel(screen, cards) == ReadParcel { seat: now.holder, layers }
+  expect reading.read_way(screen) == if is_won { none } else { some(now.way) }
+  expect screen.contains("HOORAY!") == is_won
+}
+
 // Plays a stretch of music of each length, and checks each screen against her foresight. Returns
 // whether the game announced a win.
 fn play(edit app: App, lengths: [Int]) -> Bool {
-  var screen = press(edit app, ""), foresight = Foresight {}
-  cards = read_cards(screen)
-  [_, _, shortest, longest] = screen.lines()[0]
-      .replace(",", "")
-      .words()
-      .filter_map(word => word.to_int())
-    else panic("the title doesn't give the permitted lengths")
-
+  start = press(edit app, "")
+  cards = reading.read_cards(start)
+  (shortest, longest) = reading.read_permitted(start)
+  var foresight = Foresight {}, is_won = false
+  check_circle(start, cards, foresight, is_won)
   for length in lengths {
     for _ in 0..length {
       foresight.beat(cards)
-      expect press(edit app, "\x1b[C").contains("┏━ {cards[foresight.holder].name} (")
+      check_circle(press(edit app, "\x1b[C"), cards, foresight, is_won)
     }
 
-    foresight.winners.push(foresight.holder)
-    foresight.waited = 0
-    screen = press(edit app, " ")
-    starred_cards = screen.count("★ ─") + screen.count("★ ━") + screen.count("★×")
-    expect starred_cards == Set.of(foresight.winners).size
+    foresight.stop()
+    is_won = Set.of(foresight.winners).size == cards.size
+      and lengths.all(other => shortest <= other <= longest)
+    check_circle(press(edit app, " "), cards, foresight, is_won)
   }
 
-  is_win = Set.of(foresight.winners).size == cards.size
-    and lengths.all(length => shortest <= length <= longest)
-  expect screen.contains("HOORAY!") == is_win
-  is_win
+  is_won
 }
 
 type Length = Int where 1 <= it <= 4
@@ -100,8 +93,17 @@ test "the cards on the screen foretell any party" (level: Level, seed: Seed, len
   _ = play(edit app, played)
 }
 
-test "the known solution wins by the cards on the screen" (level: Level, seed: Seed) {
+fn wins_by_known_solution(level: Level, seed: Seed) -> Bool {
   var app = App.new(level, seed)
   solution = copy app.game.puzzle.solution
-  expect play(edit app, List.filled_by(solution.stops.size, index => solution.music_length(index)))
+  play(edit app, List.filled_by(solution.stops.size, index => solution.music_length(index)))
+}
+
+test "the known solution wins by the cards on the screen" (level: Level, seed: Seed) {
+  expect wins_by_known_solution(level, seed)
+}
+
+// A quick run draws only a few levels, and each size of circle has its own layout.
+test "she can foresee a win at every level" {
+  expect wins_by_known_solution(Level(each(1..=6)), Seed(each(1..=3)))
 }

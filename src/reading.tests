@@ -1,0 +1,101 @@
+// Reads an 80×24 screen as a player would. Nothing here may use the code that draws it.
+import math { tau }
+
+// `x` and `y` are columns and rows from the middle of the circle.
+data Spot { x: F64, y: F64 }
+
+// The angle clockwise from straight up, as a fraction of a turn. A row is as tall as two columns.
+fn Spot.bearing(self) -> F64 {
+  turns = @x.atan2(-2.0 * @y) / tau
+  if turns < 0.0 { turns + 1.0 } else { turns }
+}
+
+fn spot_at(column: Int, row: Int) -> Spot { Spot { x: F64(column - 40), y: F64(row) - 8.0 } }
+
+pub data ReadCard {
+  name: Text,
+  face: Text,
+  usual: Text,
+  after_win: Text,
+  // The lines that have a ▸, where 0 is the usual habit and 1 is the one after "won:".
+  marked_lines: List<Int>,
+  treats: Int,
+  has_heavy_border: Bool,
+  bearing: F64,
+}
+
+// The characters of a line that begin at this column, without the space around them.
+fn cells(line: Str, column: Int, width: Int) -> Text {
+  var text = ""
+  for char in line.pad_end(200).char_list()[column..column + width] { text.push_char(char) }
+  text.trim()
+}
+
+fn read_card(lines: [Str], column: Int, row: Int) -> ReadCard {
+  title = cells(lines[row], column + 3, 20)
+  [name, face, ..] = title.words().list() else panic("the card {title} has no face")
+  after_win = cells(lines[row + 2], column + 3, 20)
+  ReadCard {
+    name,
+    face,
+    usual: cells(lines[row + 1], column + 3, 20),
+    after_win: after_win.strip_prefix("won: ") else panic("{name} has no habit after a win"),
+    marked_lines: [0, 1].filter(line => cells(lines[row + 1 + line], column + 1, 1) == "▸"),
+    treats: title.cut_text("★×").1?.first_bytes(1).to_int() else title.count("★"),
+    has_heavy_border: cells(lines[row], column, 1) == "┏",
+    bearing: spot_at(column + 12, row + 1).bearing(),
+  }
+}
+
+// The cards as they sit, clockwise from the top.
+pub fn read_cards(screen: Str) -> List<ReadCard> {
+  lines = screen.lines()
+  var cards = List<ReadCard>()
+  for row, line in lines {
+    for column, char in line.char_list() {
+      if char is '╭' | '┏' { cards.push(read_card(lines, column, row)) }
+    }
+  }
+
+  cards.sorted_by(card => card.bearing)
+}
+
+// `seat` is that of the card which it's in front of.
+pub data ReadParcel { seat: Int, layers: Int }
+
+pub fn read_parcel(screen: Str, cards: [ReadCard]) -> ReadParcel {
+  lines = screen.lines()
+  for row, line in lines {
+    for lid in ["▄>o<▄", "\\ ★ /"] {
+      (before, some(_)) = line.cut_text(lid) else continue
+      column = before.char_count()
+      bearing = spot_at(column + 2, row).bearing()
+      seat = cards.find_min_by(card => {
+        gap = (card.bearing - bearing).abs()
+        min(gap, 1.0 - gap)
+      })
+
+      label = cells(lines[row + 1], column, 5)
+      layers = if label == "└───┘" { some(0) } else { label.to_int() }
+      return ReadParcel {
+        seat: seat else panic("there are no cards"),
+        layers: layers else panic("the parcel says {label}"),
+      }
+    }
+  }
+
+  panic("there's no parcel")
+}
+
+// The way that the middle of the circle says the parcel is going: 1 is clockwise, and -1 isn't.
+pub fn read_way(screen: Str) -> Int? {
+  if screen.contains("anticlockwise") { return -1 }
+  if screen.contains("clockwise") { 1 } else { none }
+}
+
+// The shortest and the longest music that the title permits.
+pub fn read_permitted(screen: Str) -> (Int, Int) {
+  (_, some(rule)) = screen.lines()[0].cut_text("Stop every ") else panic("the title has no rule")
+  [shortest, longest] = rule.words().filter_map(word => word.to_int()) else panic("it says {rule}")
+  (shortest, longest)
+}
