@@ -3,7 +3,7 @@
 import extra/term_ui as ui
 import ./app { App }
 import ./puzzle { Level, Seed }
-import ./reading { ReadCard, ReadParcel }
+import ./reading { HelpEntry, ReadCard, ReadParcel }
 import ./view
 
 fn press(edit app: App, keys: Str) -> Text {
@@ -12,27 +12,56 @@ fn press(edit app: App, keys: Str) -> Text {
   session.render((edit provider) => with ui.View = edit provider { view.show(edit app) }).text()
 }
 
+// What she learns before the music starts.
+data Briefing { cards: List<ReadCard>, help: List<HelpEntry>, shortest: Int, longest: Int }
+
+fn read_briefing(edit app: App) -> Briefing {
+  help = reading.read_help(press(edit app, "?"))
+  screen = press(edit app, "?")
+  (shortest, longest) = reading.read_permitted(screen)
+  Briefing { cards: reading.read_cards(screen), help, shortest, longest }
+}
+
+// The sentences that she understands. Only the help page tells her which goes with which habit.
+table Move    | meaning: Str {
+  pass        | "hands it to the next child"
+  keep        | "keeps it for 1 or 2 extra beats, and then passes it on"
+  throw       | "throws it to the child who is named"
+  skip        | "hands it to the next child but one"
+  turn_around | "turns the parcel around, and it stays going that way"
+  seek_out    | "takes it to the next child with no treat, or else passes it on"
+}
+
+fn Briefing.look_up(self, habit: Str) -> Move {
+  entry = @help.first_where(
+    entry => entry.term.split_text(", ").any(term => habit.starts_with(term))
+  ) else panic("the help page doesn't explain {habit}")
+  Move.all.first_where(move => move.meaning == entry.meaning)
+    else panic("she doesn't understand {entry.meaning}")
+}
+
 data Foresight { holder: Int = 0, way: Int = 1, waited: Int = 0, winners: List<Int> = [] }
 
-fn Foresight.beat(edit self, cards: [ReadCard]) {
+fn Foresight.beat(edit self, briefing: Briefing) {
+  cards = briefing.cards
   card = cards[@holder]
-  words = if @winners.last() == some(@holder) { card.after_win } else { card.usual }
+  habit = if @winners.last() == some(@holder) { card.after_win } else { card.usual }
+  move = briefing.look_up(habit)
   @waited += 1
-  if words == "clings 1 beat" and @waited <= 1 { return }
-  if words == "gloats 2 beats" and @waited <= 2 { return }
+  if move is :keep {
+    [beats] = habit.words().filter_map(word => word.to_int()) else panic("{habit} for how long?")
+    if @waited <= beats { return }
+  }
 
   @waited = 0
-  if words == "sends it back" { @way = -@way }
+  if move is :turn_around { @way = -@way }
   ahead = List.filled_by(cards.size - 1, i => (@holder + (i + 1) * @way).floor_mod(cards.size))
-  if words.strip_prefix("throws to ") is some(name) {
-    @holder = cards.find_where(other => other.name == name) else panic("there's no {name}")
-  } else if words == "skips a child" {
-    @holder = ahead[1]
-  } else if words == "skips winners" {
-    @holder = ahead.first_where(seat => not @winners.has(seat)) else ahead[0]
-  } else {
-    expect ["passes it on", "sends it back", "clings 1 beat", "gloats 2 beats"].has(words)
-    @holder = ahead[0]
+  @holder = match move {
+    :pass | :keep | :turn_around => ahead[0]
+    :throw => cards.find_where(other => habit == "throws to {other.name}")
+      else panic("she can't find who it {habit}")
+    :skip => ahead[1]
+    :seek_out => ahead.first_where(seat => not @winners.has(seat)) else ahead[0]
   }
 }
 
@@ -41,12 +70,11 @@ fn Foresight.stop(edit self) {
   @waited = 0
 }
 
-// `first_cards` are the ones that she read at the start.
-fn check_circle(screen: Str, first_cards: [ReadCard], now: Foresight, is_won: Bool) {
+fn check_circle(screen: Str, briefing: Briefing, now: Foresight, is_won: Bool) {
   cards = reading.read_cards(screen)
-  expect cards.size == first_cards.size
+  expect cards.size == briefing.cards.size
   for seat, card in cards {
-    first = first_cards[seat]
+    first = briefing.cards[seat]
     expect (card.name, card.usual, card.after_win) == (first.name, first.usual, first.after_win)
     expect card.has_heavy_border == (seat == now.holder)
     expect card.marked_lines == [if now.winners.last() == some(seat) { 1 } else { 0 }]
@@ -65,21 +93,19 @@ fn check_circle(screen: Str, first_cards: [ReadCard], now: Foresight, is_won: Bo
 // Plays a stretch of music of each length, and checks each screen against her foresight. Returns
 // whether the game announced a win.
 fn play(edit app: App, lengths: [Int]) -> Bool {
-  start = press(edit app, "")
-  cards = reading.read_cards(start)
-  (shortest, longest) = reading.read_permitted(start)
+  briefing = read_briefing(edit app)
   var foresight = Foresight {}, is_won = false
-  check_circle(start, cards, foresight, is_won)
+  check_circle(press(edit app, ""), briefing, foresight, is_won)
   for length in lengths {
     for _ in 0..length {
-      foresight.beat(cards)
-      check_circle(press(edit app, "\x1b[C"), cards, foresight, is_won)
+      foresight.beat(briefing)
+      check_circle(press(edit app, "\x1b[C"), briefing, foresight, is_won)
     }
 
     foresight.stop()
-    is_won = Set.of(foresight.winners).size == cards.size
-      and lengths.all(other => shortest <= other <= longest)
-    check_circle(press(edit app, " "), cards, foresight, is_won)
+    is_won = Set.of(foresight.winners).size == briefing.cards.size
+      and lengths.all(other => briefing.shortest <= other <= briefing.longest)
+    check_circle(press(edit app, " "), briefing, foresight, is_won)
   }
 
   is_won

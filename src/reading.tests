@@ -99,3 +99,18 @@ pub fn read_permitted(screen: Str) -> (Int, Int) {
   [shortest, longest] = rule.words().filter_map(word => word.to_int()) else panic("it says {rule}")
   (shortest, longest)
 }
+
+pub data HelpEntry { term: Text, meaning: Text }
+
+// A wide gap comes between a term and its meaning, and between the page's two columns.
+pub fn read_help(page: Str) -> List<HelpEntry> {
+  var entries = List<HelpEntry>()
+  for line in page.lines() {
+    parts = line.split_text("  ").map(part => part.trim()).filter(part => not part.is_empty())
+    for pair in parts.chunks(2) {
+      if pair is [term, meaning] { entries.push(HelpEntry { term, meaning }) }
+    }
+  }
+
+  entries
+}

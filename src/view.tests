@@ -174,6 +174,32 @@ test "? shows the help, and the key that closes it does nothing else" {
   expect screen_after(">>?" + each(" ", ">", "?", "z", "\r")) == screen_after(">>")
 }
 
+// The model player in fair_play.tests takes these for granted. She looks up the habits herself.
+test "the help page gives the aim, how long a win lasts, and the marks" {
+  page = screen_after("?").words().list().join(" ")
+  expect page.contains(
+    each(
+      "When the music stops, whoever has the parcel unwraps a layer and gets a treat.",
+      "There's a layer for each child. Plan the stops so that every child gets one, and keep",
+      "keep each stretch of music to a permitted length, or people will notice.",
+      "won: … what the child does from winning until the next stop",
+      "★ × ! a first treat, a second treat, and a suspicious stop",
+      "═══ where the next stop is permitted",
+    )
+  )
+}
+
+test "q quits, even from the help page" {
+  var app = App.new(1, 1), session = ui.Session.new((80, 24))
+  for keys in [each("", "?"), "q"] {
+    expect not session.has_quit()
+    session.send_keys(keys)
+    _ = session.render((edit provider) => with ui.View = edit provider { show(edit app) })
+  }
+
+  expect session.has_quit()
+}
+
 test "no keys break the screen, or cut a sentence short" (
   level: Level,
   seed: Seed,
