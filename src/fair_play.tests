@@ -42,10 +42,14 @@ fn Briefing.look_up(self, habit: Str) -> Move {
 
 data Foresight { holder: Int = 0, way: Int = 1, waited: Int = 0, winners: List<Int> = [] }
 
+fn Foresight.habit(self, briefing: Briefing) -> Text {
+  card = briefing.cards[@holder]
+  if @winners.last() == some(@holder) { card.after_win } else { card.usual }
+}
+
 fn Foresight.beat(edit self, briefing: Briefing) {
   cards = briefing.cards
-  card = cards[@holder]
-  habit = if @winners.last() == some(@holder) { card.after_win } else { card.usual }
+  habit = @habit(briefing)
   move = briefing.look_up(habit)
   @waited += 1
   if move is :keep {
@@ -70,11 +74,48 @@ fn Foresight.stop(edit self) {
   @waited = 0
 }
 
-fn check_circle(screen: Str, briefing: Briefing, now: Foresight, is_won: Bool) {
+// She remembers the stops that she has planned, and which beat she has stepped to.
+data Player { briefing: Briefing, stops: List<Int> = [], playhead: Int = 0 }
+
+fn Player.foresee(self, last: Int) -> Foresight {
+  var foresight = Foresight {}
+  for beat in 1..=last {
+    foresight.beat(@briefing)
+    if @stops.has(beat) { foresight.stop() }
+  }
+
+  foresight
+}
+
+fn Player.name(self, seat: Int) -> Text { @briefing.cards[seat].name }
+
+fn Player.stop_before(self, beat: Int) -> Int { @stops.filter(stop => stop < beat).max() else 0 }
+
+fn Player.last_stop(self) -> Int { @stops.max() else 0 }
+
+fn Player.last_beat(self) -> Int {
+  layers = @briefing.cards.size
+  if @stops.size == layers { @last_stop() } else { layers * @briefing.longest }
+}
+
+// How long the music has played when it comes to this beat.
+fn Player.music_length(self, beat: Int) -> Int { beat - @stop_before(beat) }
+
+fn Player.is_permitted(self, length: Int) -> Bool {
+  @briefing.shortest <= length <= @briefing.longest
+}
+
+fn Player.has_won(self) -> Bool {
+  Set.of(@foresee(@playhead).winners).size == @briefing.cards.size
+    and @stops.all(stop => @is_permitted(@music_length(stop)))
+}
+
+fn Player.check_circle(self, screen: Str) {
+  now = @foresee(@playhead)
   cards = reading.read_cards(screen)
-  expect cards.size == briefing.cards.size
+  expect cards.size == @briefing.cards.size
   for seat, card in cards {
-    first = briefing.cards[seat]
+    first = @briefing.cards[seat]
     expect (card.name, card.usual, card.after_win) == (first.name, first.usual, first.after_win)
     expect card.has_heavy_border == (seat == now.holder)
     expect card.marked_lines == [if now.winners.last() == some(seat) { 1 } else { 0 }]
@@ -86,29 +127,127 @@ fn check_circle(screen: Str, briefing: Briefing, now: Foresight, is_won: Bool) {
 
   layers = cards.size - now.winners.size
   expect reading.read_parcel(screen, cards) == ReadParcel { seat: now.holder, layers }
-  expect reading.read_way(screen) == if is_won { none } else { some(now.way) }
-  expect screen.contains("HOORAY!") == is_won
+  expect reading.read_way(screen) == if @has_won() { none } else { some(now.way) }
+  expect screen.contains("HOORAY!") == @has_won()
+}
+
+fn Player.music_mark(self, beat: Int, then: Foresight) -> Text {
+  if beat == 0 { return "├" }
+  if not @stops.has(beat) { return "♪" }
+  if not @is_permitted(@music_length(beat)) { return "!" }
+  if @foresee(beat - 1).winners.has(then.holder) { "×" } else { "★" }
+}
+
+fn Player.check_timeline(self, screen: Str) {
+  columns = reading.read_timeline(screen)
+  playhead_at = columns.find_where(column => column.guide == "▲") else panic("there's no playhead")
+  expect columns[playhead_at].number == @playhead
+
+  first = @playhead - playhead_at
+  last = first + columns.size - 1
+  expect 0 <= first and last <= @last_beat()
+  expect screen.contains("‹") == (first > 0) and screen.contains("›") == (last < @last_beat())
+  for index, column in columns {
+    beat = first + index
+    if column.number is some(number) { expect number == beat }
+    if beat != @playhead {
+      expect (column.guide == "═") == @is_permitted(beat - @stop_before(@playhead + 1))
+    }
+
+    if beat > max(@playhead, @last_stop()) {
+      expect (column.initial, column.music) == ("", "·")
+    } else {
+      then = @foresee(beat)
+      expect @briefing.cards.map(card => card.name.first_bytes(1) == column.initial)
+        == List.filled_by(@briefing.cards.size, seat => seat == then.holder)
+      expect column.music == @music_mark(beat, then)
+    }
+  }
+}
+
+fn Player.tell_pass(self) -> Text {
+  before = @foresee(@playhead - 1)
+  seat = @foresee(@playhead).holder
+  habit = before.habit(@briefing)
+  giver = @name(before.holder)
+  taker = @name(seat)
+  match @briefing.look_up(habit) {
+    :pass => "{giver} passes it to {taker}."
+    :keep if giver != taker => "{giver} finally lets {taker} have it."
+    :keep if habit.starts_with("clings") => "{giver} clings to the parcel."
+    :keep => "{giver} gloats over the parcel."
+    :throw => "{giver} throws it across to {taker}."
+    :skip => "{giver} reaches past a child to {taker}."
+    :turn_around => "{giver} sends it back the other way, to {taker}."
+    :seek_out if before.winners.has(seat) => "{giver} has to pass it to {taker}."
+    :seek_out => "{giver} takes it to {taker}, who has had nothing."
+  }
+}
+
+// The part of the remark that gives the verdict, and names the stop or the child that it's about.
+fn Player.verdict(self) -> Text {
+  if @has_won() { return "Every child has a treat" }
+
+  for index, stop in @stops.filter(stop => stop <= @playhead) {
+    length = @music_length(stop)
+    suspicion = "Stop {index + 1} looked suspicious"
+    if length < @briefing.shortest { return "{suspicion}: it came after only {length} beat" }
+    if length > @briefing.longest { return "{suspicion}: it took all of {length} beats" }
+
+    winner = @foresee(stop).holder
+    if @foresee(stop - 1).winners.has(winner) {
+      return "Stop {index + 1} gave {@name(winner)} a second treat"
+    }
+  }
+
+  now = @foresee(@playhead)
+  if @playhead == 0 { return "Everyone needs a treat." }
+  if @stops.has(@playhead) { return "{@name(now.holder)} has just won" }
+
+  length = @music_length(@playhead)
+  played = "played for {length.with_noun("beat", "beats")}."
+  if length < @briefing.shortest { return "{played} It's too soon to stop." }
+  if length > @briefing.longest { return "{played} People are staring." }
+  if now.winners.has(now.holder) { return "{played} {@name(now.holder)} already has a treat." }
+  "{played} {@name(now.holder)} is waiting for a treat."
+}
+
+fn Player.check_commentary(self, screen: Str) {
+  (event, remark) = reading.read_commentary(screen)
+  holder = @name(@foresee(@playhead).holder)
+  if @playhead == 0 {
+    expect event.starts_with("It's {holder}'s birthday, and the parcel has {@briefing.cards.size} ")
+  } else if @stops.has(@playhead) {
+    expect event.starts_with("{@tell_pass()} Stop! {holder} unwraps a ")
+  } else {
+    expect event == @tell_pass()
+  }
+
+  expect remark.contains(@verdict())
+}
+
+fn Player.check(self, screen: Str) {
+  @check_circle(screen)
+  @check_timeline(screen)
+  @check_commentary(screen)
 }
 
 // Plays a stretch of music of each length, and checks each screen against her foresight. Returns
 // whether the game announced a win.
 fn play(edit app: App, lengths: [Int]) -> Bool {
-  briefing = read_briefing(edit app)
-  var foresight = Foresight {}, is_won = false
-  check_circle(press(edit app, ""), briefing, foresight, is_won)
+  var player = Player { briefing: read_briefing(edit app) }
+  player.check(press(edit app, ""))
   for length in lengths {
     for _ in 0..length {
-      foresight.beat(briefing)
-      check_circle(press(edit app, "\x1b[C"), briefing, foresight, is_won)
+      player.playhead += 1
+      player.check(press(edit app, "\x1b[C"))
     }
 
-    foresight.stop()
-    is_won = Set.of(foresight.winners).size == briefing.cards.size
-      and lengths.all(other => briefing.shortest <= other <= briefing.longest)
-    check_circle(press(edit app, " "), briefing, foresight, is_won)
+    player.stops.push(player.playhead)
+    player.check(press(edit app, " "))
   }
 
-  is_won
+  player.has_won()
 }
 
 type Length = Int where 1 <= it <= 4

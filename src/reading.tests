@@ -114,3 +114,29 @@ pub fn read_help(page: Str) -> List<HelpEntry> {
 
   entries
 }
+
+// One beat's column of the timeline. A row that's blank there gives none, or an empty text.
+pub data ReadBeat { number: Int?, initial: Text, music: Text, guide: Text }
+
+// The beats that are in sight, from left to right.
+pub fn read_timeline(screen: Str) -> List<ReadBeat> {
+  [numbers, initials, music, guides] = screen.lines()[17..21] else panic("there's no timeline")
+  var beats = List<ReadBeat>()
+  for column, mark in music.char_list() {
+    if column < " Parcel".size or mark is ' ' | '‹' | '›' { continue }
+    beats.push(ReadBeat {
+      number: cells(numbers, column, 2).to_int(),
+      initial: cells(initials, column, 2),
+      music: "{mark}",
+      guide: cells(guides, column, 1),
+    })
+  }
+
+  beats
+}
+
+// The line that tells the beat, and the remark below it.
+pub fn read_commentary(screen: Str) -> (Text, Text) {
+  lines = screen.lines()
+  (lines[21].trim(), lines[22].trim())
+}
