@@ -93,9 +93,10 @@ fn Player.stop_before(self, beat: Int) -> Int { @stops.filter(stop => stop < bea
 
 fn Player.last_stop(self) -> Int { @stops.max() else 0 }
 
+fn Player.song_length(self) -> Int { @briefing.cards.size * @briefing.longest }
+
 fn Player.last_beat(self) -> Int {
-  layers = @briefing.cards.size
-  if @stops.size == layers { @last_stop() } else { layers * @briefing.longest }
+  if @stops.size == @briefing.cards.size { @last_stop() } else { @song_length() }
 }
 
 // How long the music has played when it comes to this beat.
@@ -212,7 +213,7 @@ fn Player.verdict(self) -> Text {
   "{played} {@name(now.holder)} is waiting for a treat."
 }
 
-fn Player.check_commentary(self, screen: Str) {
+fn Player.check_commentary(self, screen: Str, refusal: Str?) {
   (event, remark) = reading.read_commentary(screen)
   holder = @name(@foresee(@playhead).holder)
   if @playhead == 0 {
@@ -223,31 +224,88 @@ fn Player.check_commentary(self, screen: Str) {
     expect event == @tell_pass()
   }
 
-  expect remark.contains(@verdict())
+  expect remark.contains(refusal else @verdict())
 }
 
-fn Player.check(self, screen: Str) {
+fn Player.check(self, screen: Str, refusal: Str? = none) {
   @check_circle(screen)
   @check_timeline(screen)
-  @check_commentary(screen)
+  @check_commentary(screen, refusal)
 }
 
-// Plays a stretch of music of each length, and checks each screen against her foresight. Returns
-// whether the game announced a win.
-fn play(edit app: App, lengths: [Int]) -> Bool {
+// She finds each action's key on the help page. If a line there has two keys, `place` picks one.
+table Action   | meaning: Str                     | place: Size {
+  step_back    | "step a beat"                    | 0
+  step_on      | "step a beat"                    | 1
+  jump_back    | "jump back or on to a stop"      | 0
+  jump_on      | "jump back or on to a stop"      | 1
+  rewind       | "rewind to the start"            | 0
+  toggle_stop  | "stop here, or take it back"     | 0
+  move_earlier | "move a stop and those after it" | 0
+  move_later   | "move a stop and those after it" | 1
+  clear        | "clear the stops from here on"   | 0
+}
+
+fn Briefing.key(self, action: Action) -> Text {
+  entry = @help.first_where(entry => entry.meaning == action.meaning)
+    else panic("the help page doesn't say how to {action.meaning}")
+  match entry.term.words().list()[action.place] {
+    "↑" => "\x1b[A"
+    "↓" => "\x1b[B"
+    "→" => "\x1b[C"
+    "←" => "\x1b[D"
+    "Space" => " "
+    letter => letter
+  }
+}
+
+// Works out what an action should do. If it should be refused, returns some of the words for that.
+fn Player.imagine(edit self, action: Action) -> Text? {
+  here = @playhead
+  match action {
+    :step_back => @playhead = max(here - 1, 0)
+    :step_on => @playhead = min(here + 1, @last_beat())
+    :jump_back => @playhead = @stop_before(here)
+    :jump_on => @playhead = @stops.first_where(stop => stop > here) else here
+    :rewind => @playhead = 0
+    :toggle_stop if here == 0 => return "The music hasn't started"
+    :toggle_stop if @stops.has(here) => @stops.retain(stop => stop != here)
+    :toggle_stop if @stops.size == @briefing.cards.size => return "Every layer already has a stop"
+    :toggle_stop => @stops = (@stops + [here]).sorted()
+    :move_earlier => return @imagine_move(-1)
+    :move_later => return @imagine_move(1)
+    :clear => @stops.retain(stop => stop < here)
+  }
+
+  none
+}
+
+fn Player.imagine_move(edit self, beats: Int) -> Text? {
+  moved = @stops.last_where(stop => stop <= @playhead) else return "There's no stop here"
+  if moved + beats == @stop_before(moved) or @last_stop() + beats > @song_length() {
+    return "There's no room"
+  }
+
+  @playhead = moved + beats
+  @stops = @stops.map(stop => if stop >= moved { stop + beats } else { stop })
+  none
+}
+
+fn Player.act(edit self, edit app: App, action: Action) {
+  refusal = @imagine(action)
+  @check(press(edit app, @briefing.key(action)), refusal)
+}
+
+// Plays a stretch of music of each length, and checks each screen against her foresight.
+fn play(edit app: App, lengths: [Int]) -> Player {
   var player = Player { briefing: read_briefing(edit app) }
   player.check(press(edit app, ""))
   for length in lengths {
-    for _ in 0..length {
-      player.playhead += 1
-      player.check(press(edit app, "\x1b[C"))
-    }
-
-    player.stops.push(player.playhead)
-    player.check(press(edit app, " "))
+    for _ in 0..length { player.act(edit app, :step_on) }
+    player.act(edit app, :toggle_stop)
   }
 
-  player.has_won()
+  player
 }
 
 type Length = Int where 1 <= it <= 4
@@ -258,10 +316,31 @@ test "the cards on the screen foretell any party" (level: Level, seed: Seed, len
   _ = play(edit app, played)
 }
 
+test "she foresees every screen as she rewinds and adjusts a plan" (
+  level: Level,
+  seed: Seed,
+  lengths: List<Length>,
+  actions: List<Action>,
+) {
+  var app = App.new(level, seed)
+  played = lengths.first_items(app.game.puzzle.party.headcount()).map(length => Int(length))
+  var player = play(edit app, played)
+  for action in actions.first_items(40) { player.act(edit app, action) }
+}
+
+// This party's 40 beats don't all fit on the timeline, and random plans seldom get that far.
+test "she foresees each action at both ends of the longest song" {
+  var app = App.new(6, 1)
+  var player = play(edit app, [1, 6, 25, 5, 3])
+  for _ in 0..each(0, 1, 4, 5) { player.act(edit app, :jump_back) }
+  player.act(edit app, each(Action.all))
+}
+
 fn wins_by_known_solution(level: Level, seed: Seed) -> Bool {
   var app = App.new(level, seed)
   solution = copy app.game.puzzle.solution
-  play(edit app, List.filled_by(solution.stops.size, index => solution.music_length(index)))
+  lengths = List.filled_by(solution.stops.size, index => solution.music_length(index))
+  play(edit app, lengths).has_won()
 }
 
 test "the known solution wins by the cards on the screen" (level: Level, seed: Seed) {
