@@ -24,8 +24,12 @@
 - A child who was clinging or gloating starts counting afresh after a stop.
 - Every party has a child who clings and another who throws, and nobody's two habits are the same.
 - Music may last 2 to 4 beats or 3 to 5, depending on the party.
-- No party can be won just by stopping at the first chance on each child who has no treat. Higher
-  levels have more children or more habits, no more solutions, and more dead ends.
+- No party can be won just by stopping at the first chance on each child who has no treat.
+- Higher levels have more children or more habits, allow no more solutions, and ask for more dead
+  ends. From level 1 to 6, a party has 4, 5, 6, 6, 7 or 8 children, at most 4, 3, 3, 2, 2 or 1
+  solutions, and at least 2, 5, 10, 15, 25 or 40 dead ends. A dead end is an unfinished plan with no
+  mistake in it, whose next permitted stop can only go to a child with a treat.
+- "Sends it back" comes in at level 2, "gloats" at level 3, and "skips winners" at level 4.
 - A suspicious stop or a second treat is allowed and marked, so that she can see what follows.
 - The timeline ends at the last layer, or else when every layer could have had its longest music.
 - The timeline shows who has the parcel only as far as the last stop or the playhead.
