@@ -62,6 +62,14 @@ pub fn Game.toggle_stop(edit self) {
     == (@playhead >= 1
       and ((old @plan).stops.has(@playhead) or (old @plan).stops.size < @puzzle.party.cards.size))
 
+  // Only the beat at the playhead changes.
+  claim @puzzle == old @puzzle and @playhead == old @playhead
+  claim if succeeds {
+    every beat: Beat {
+      (@plan.stops.has(beat) != (old @plan).stops.has(beat)) == (beat == @playhead)
+    }
+  }
+
   if @playhead == 0 { fail Refusal.music_not_started }
   if @plan.stops.find(@playhead) is some(index) { return @plan.remove(index) }
   if @plan.stops.size == @puzzle.party.headcount() { fail Refusal.no_layer_left }
@@ -78,6 +86,21 @@ pub fn Game.nudge_stop(edit self, nudge: Nudge) {
         and (old @plan).end() < song_length(@puzzle.party))
   }
 
+  // It can't go back onto the start, or onto another stop.
+  spec moved = (old @plan).latest_stop(old @playhead)
+  spec step = if nudge is :earlier { -1 } else { 1 }
+  claim if nudge is :earlier {
+    succeeds == (moved > 1 and not (old @plan).stops.has(moved - 1))
+  }
+
+  // The stops before it stay put, and those after it keep their distance from it.
+  claim @puzzle == old @puzzle
+  claim if succeeds {
+    @playhead == moved + step and every i, stop in (old @plan).stops {
+      @plan.stops[i] == if stop < moved { stop } else { stop + step }
+    }
+  }
+
   index = @plan.stops.find_last_where(stop => stop <= @playhead) else fail Refusal.no_stop
   beats = if nudge is :earlier { -1 } else { 1 }
   if @plan.music_length(index) + beats < 1 or @plan.end() + beats > song_length(@puzzle.party) {
@@ -90,5 +113,10 @@ pub fn Game.nudge_stop(edit self, nudge: Nudge) {
 
 // Takes away the stop at the playhead and all those after it.
 pub fn Game.clear_from_playhead(edit self) {
+  claim @puzzle == old @puzzle and @playhead == old @playhead
+  claim every beat: Beat {
+    @plan.stops.has(beat) == (beat < @playhead and (old @plan).stops.has(beat))
+  }
+
   if @plan.stops.find_where(stop => stop >= @playhead) is some(index) { @plan.keep_first(index) }
 }

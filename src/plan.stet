@@ -23,7 +23,12 @@ pub fn Plan.end(self) -> Beat {
 }
 
 // The last stop at or before this beat, or 0 if there isn't one.
-pub fn Plan.latest_stop(self, beat: Int) -> Beat { @stops.last_where(stop => stop <= beat) else 0 }
+pub fn Plan.latest_stop(self, beat: Int) -> Beat {
+  claim result == 0 or result <= beat and @stops.has(result)
+  claim every stop in @stops { stop <= result or stop > beat }
+
+  @stops.last_where(stop => stop <= beat) else 0
+}
 
 // Where the music that leads up to this stop begins. It may be the stop that's to be planned next.
 pub fn Plan.music_start(self, index: Size) -> Beat {
