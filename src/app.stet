@@ -1,6 +1,7 @@
 // The state of the interface, and what the player can do to it.
 import ./game { Game, Nudge, Refusal }
 import ./hint
+import ./plan { Beat }
 import ./playback
 import ./puzzle { Level, Puzzle, Seed, last_level, last_seed }
 
@@ -34,7 +35,37 @@ pub fn App.new(level: Level, seed: Seed) -> App {
   App { level, seed, game: Game.new(Puzzle.generate(level, seed)) }
 }
 
+// The first beat that a command is meant to affect.
+spec fn first_edited_beat(game: Game, command: Command) -> Int {
+  match command {
+    :nudge(:earlier) => game.plan.latest_stop(game.playhead) - 1
+    :nudge(:later) => game.plan.latest_stop(game.playhead)
+    else => game.playhead
+  }
+}
+
 pub fn App.obey(edit self, command: Command) {
+  // Looking around, asking for a hint and playing leave the party and the plan alone.
+  claim command is :new_party or @game.puzzle == old @game.puzzle
+  claim command is :new_party | :toggle_stop | :nudge(_) | :clear or @game.plan == old @game.plan
+
+  // Changing a stop never changes what came before it.
+  spec party = old @game.puzzle.party
+  spec edited = first_edited_beat(old @game, command)
+  claim command is :new_party or every beat: Beat {
+    if beat < edited {
+      @game.plan.stops.has(beat) == (old @game.plan).stops.has(beat)
+    }
+  }
+
+  claim every beat: Beat {
+    if command is not :new_party and beat < edited {
+      playback.scene_at(party, @game.plan, beat) == playback.scene_at(party, old @game.plan, beat)
+    }
+  } by {
+    playback.the_past_never_changes(party, @game.plan, old @game.plan, beat, beat, beat)
+  }
+
   @notice = none
   if command is not :play_or_pause { @is_playing = false }
   if command is not :new_party { @is_leaving = false }
@@ -81,6 +112,8 @@ pub fn App.beat_time(self) -> Duration {
 }
 
 pub fn App.play_beat(edit self) {
+  claim @game.puzzle == old @game.puzzle and @game.plan == old @game.plan
+
   @game.seek(@game.playhead + 1)
   @is_playing = @has_more_to_play()
 }
