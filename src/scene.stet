@@ -129,6 +129,8 @@ pub fn Scene.after_beat(take self, party: Party) -> Scene {
 
 // The music stops, and the holder unwraps a layer.
 pub fn Scene.after_stop(take self) -> Scene {
+  require @winners.size < 72
+
   claim result.winners == @winners + [@holder]
   claim result.holder == @holder and result.direction == @direction and result.held == 0
 

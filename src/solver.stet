@@ -1,6 +1,9 @@
 // Finds every way to win a party.
-import ./party { Party }
-import ./plan { Plan }
+part solver_proofs
+
+import ./party { Party, Seat }
+import ./plan { Beat, Plan }
+import ./playback { scene_at, wins }
 import ./scene { Scene }
 
 pub data Survey {
@@ -11,6 +14,10 @@ pub data Survey {
 }
 
 pub fn survey(party: Party) -> Survey {
+  claim every plan: Plan {
+    if wins(party, plan) { result.solutions.has(plan) }
+  }
+
   var found = Survey {}
   explore(party, Plan.new(), Scene {}, edit found)
   found
@@ -18,11 +25,46 @@ pub fn survey(party: Party) -> Survey {
 
 // `start` is the scene at the last stop of `so_far`, where nobody has had two treats.
 fn explore(party: Party, so_far: Plan, start: Scene, edit found: Survey) {
+  proved require so_far.stops.size <= party.cards.size and so_far.end() <= 9 * so_far.stops.size
+  proved require start == scene_at(party, so_far, so_far.end())
+
+  claim every plan: Plan {
+    if (old found.solutions).has(plan) or leads_to_win(party, so_far, plan) {
+      found.solutions.has(plan)
+    }
+  }
+
+  proof playback.one_layer_for_each_stop(
+    party,
+    so_far,
+    so_far.end(),
+    so_far.end(),
+    so_far.stops.size,
+  )
   if start.layers_left(party) == 0 { return found.solutions.push(so_far) }
 
   var scene = copy start, is_dead_end = true
-  for length in 1..=party.longest {
+  for length in 1..party.longest + 1 {
+    invariant scene == scene_at(party, so_far, so_far.end() + length - 1)
+    invariant every plan: Plan {
+      if (old found.solutions).has(plan)
+          or leads_to_win(party, so_far, plan)
+            and plan.stops[so_far.stops.size] < so_far.end() + length {
+        found.solutions.has(plan)
+      }
+    }
+
+    spec beat = so_far.end() + length
+    proof one_beat_later(party, so_far, beat)
     scene = scene.after_beat(party)
+    prove every plan: Plan {
+      if leads_to_win(party, so_far, plan) and plan.stops[so_far.stops.size] == beat {
+        length >= party.shortest and not scene.has_treat(scene.holder)
+      }
+    } by {
+      a_win_never_stops_on_a_winner(party, so_far, plan)
+    }
+
     if length < party.shortest or scene.has_treat(scene.holder) { continue }
 
     is_dead_end = false
@@ -30,6 +72,8 @@ fn explore(party: Party, so_far: Plan, start: Scene, edit found: Survey) {
 
     // allow(slow-guard): a plan has at most eight stops.
     longer.add(so_far.end() + length)
+    prove longer.stops == so_far.stops + [Beat(beat)]
+    proof one_stop_later(party, so_far, longer)
     explore(party, longer, (copy scene).after_stop(), edit found)
   }
 
