@@ -14,9 +14,7 @@ pub data Survey {
 }
 
 pub fn survey(party: Party) -> Survey {
-  claim every plan: Plan {
-    if wins(party, plan) { result.solutions.has(plan) }
-  }
+  claim every plan: Plan { result.solutions.has(plan) == wins(party, plan) }
 
   var found = Survey {}
   explore(party, Plan.new(), Scene {}, edit found)
@@ -27,7 +25,9 @@ pub fn survey(party: Party) -> Survey {
 fn explore(party: Party, so_far: Plan, start: Scene, edit found: Survey) {
   proved require so_far.stops.size <= party.cards.size and so_far.end() <= 9 * so_far.stops.size
   proved require start == scene_at(party, so_far, so_far.end())
+  proved require looks_right(party, so_far, start)
 
+  claim every plan in found.solutions { (old found.solutions).has(plan) or wins(party, plan) }
   claim every plan: Plan {
     if (old found.solutions).has(plan) or leads_to_win(party, so_far, plan) {
       found.solutions.has(plan)
@@ -41,11 +41,14 @@ fn explore(party: Party, so_far: Plan, start: Scene, edit found: Survey) {
     so_far.end(),
     so_far.stops.size,
   )
+  proof pigeonhole_in_range(start.winners, seat => Int(seat), 0, party.cards.size)
   if start.layers_left(party) == 0 { return found.solutions.push(so_far) }
 
   var scene = copy start, is_dead_end = true
   for length in 1..party.longest + 1 {
     invariant scene == scene_at(party, so_far, so_far.end() + length - 1)
+    invariant scene.winners == start.winners
+    invariant every plan in found.solutions { (old found.solutions).has(plan) or wins(party, plan) }
     invariant every plan: Plan {
       if (old found.solutions).has(plan)
           or leads_to_win(party, so_far, plan)

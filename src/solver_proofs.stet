@@ -5,6 +5,13 @@ spec fn leads_to_win(party: Party, so_far: Plan, plan: Plan) -> Bool {
   wins(party, plan) and so_far.stops.is_prefix_of(plan.stops)
 }
 
+// No stop so far was suspicious, and each went to a different child.
+spec fn looks_right(party: Party, plan: Plan, scene: Scene) -> Bool {
+  (every i in 0..plan.stops.size { party.shortest <= plan.music_length(i) <= party.longest })
+    and (every seat in scene.winners { seat < party.cards.size })
+    and scene.winners.all_distinct(seat => Int(seat))
+}
+
 proof fn one_beat_later(party: Party, plan: Plan, beat: Beat) {
   require beat >= 1
 
