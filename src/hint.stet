@@ -1,5 +1,6 @@
 // Finds the win that keeps the most of her plan, and gives away one stop of it.
-import ./plan { Plan }
+import ./party { Party }
+import ./plan { Beat, Plan }
 import ./playback
 import ./puzzle { Puzzle }
 import ./solver
@@ -10,9 +11,15 @@ data Hint { goal: Plan, kept: Size }
 fn nearest_win(puzzle: Puzzle, plan: Plan) -> Hint {
   claim playback.wins(puzzle.party, result.goal)
   claim result.kept == shared_stops(plan, result.goal)
+  claim every other: Plan {
+    if playback.wins(puzzle.party, other) { shared_stops(plan, other) <= result.kept }
+  }
 
   var goal = puzzle.solution
-  for solution in solver.survey(puzzle.party).solutions {
+  solutions = solver.survey(puzzle.party).solutions
+  for at, solution in solutions {
+    invariant every seen in solutions[..at] { shared_stops(plan, seen) <= shared_stops(plan, goal) }
+
     if shared_stops(plan, solution) > shared_stops(plan, goal) { goal = solution }
   }
 
@@ -34,14 +41,39 @@ fn shared_stops(a: Plan, b: Plan) -> Size {
   count
 }
 
-pub fn words(puzzle: Puzzle, plan: Plan) -> Text {
-  hint = nearest_win(puzzle, plan)
-  beat = hint.goal.stops.get(hint.kept) else return "Hint: this plan wins. Watch it to the end."
-  number = hint.kept + 1
-  if hint.kept < plan.stops.size {
-    return "Hint: stop {number} can't lead to a win. Try it on beat {beat} instead."
+// `index` counts her stops from 0, and `beat` is where that stop should be.
+type Advice = already_wins | add_stop(index: Size, beat: Beat) | move_stop(index: Size, beat: Beat)
+
+spec fn can_lead_to_win(party: Party, stops: [Beat]) -> Bool {
+  any win: Plan { playback.wins(party, win) and stops.is_prefix_of(win.stops) }
+}
+
+fn advise(puzzle: Puzzle, plan: Plan) -> Advice {
+  require plan.stops.size <= puzzle.party.cards.size
+
+  claim (result is :already_wins) == playback.wins(puzzle.party, plan)
+  claim if result is :add_stop(index, beat) {
+    index == plan.stops.size and can_lead_to_win(puzzle.party, plan.stops + [beat])
   }
 
-  if hint.kept == 0 { return "Hint: try stop 1 on beat {beat}." }
-  "Hint: so far, so good. Try stop {number} on beat {beat}."
+  // She's only asked to give up a stop that can't lead to a win, and for one that can.
+  claim if result is :move_stop(index, beat) {
+    index < plan.stops.size
+      and not can_lead_to_win(puzzle.party, plan.stops[..index + 1])
+      and can_lead_to_win(puzzle.party, plan.stops[..index] + [beat])
+  }
+
+  hint = nearest_win(puzzle, plan)
+  beat = hint.goal.stops.get(hint.kept) else return :already_wins
+  if hint.kept < plan.stops.size { :move_stop(hint.kept, beat) } else { :add_stop(hint.kept, beat) }
+}
+
+pub fn words(puzzle: Puzzle, plan: Plan) -> Text {
+  match advise(puzzle, plan) {
+    :already_wins => "Hint: this plan wins. Watch it to the end."
+    :add_stop(0, beat) => "Hint: try stop 1 on beat {beat}."
+    :add_stop(index, beat) => "Hint: so far, so good. Try stop {index + 1} on beat {beat}."
+    :move_stop(index, beat) =>
+      "Hint: stop {index + 1} can't lead to a win. Try it on beat {beat} instead."
+  }
 }
