@@ -42,6 +42,18 @@ table recipe(level: Level) -> Recipe {
   6 => Recipe { headcount: 8, habit_count: 7, max_solutions: 1, min_dead_ends: 40 }
 }
 
+// Each level has more children or more habits, allows no more solutions, and asks for more dead
+// ends.
+claim every level in 2..=last_level {
+  easier = recipe(level - 1)
+  harder = recipe(level)
+  harder.headcount >= easier.headcount
+    and harder.habit_count >= easier.habit_count
+    and harder.headcount + harder.habit_count > easier.headcount + easier.habit_count
+    and harder.max_solutions <= easier.max_solutions
+    and harder.min_dead_ends > easier.min_dead_ends
+}
+
 // The seats run alphabetically, so a child's initial is enough to find them in the circle.
 const names_by_seat = [
   ["Ada", "Amir", "Arlo"],
@@ -56,6 +68,13 @@ const names_by_seat = [
 
 // The same level and seed always give the same puzzle.
 pub fn Puzzle.generate(level: Level, seed: Seed) -> Puzzle {
+  claim result.party.cards.size == recipe(level).headcount
+  claim solver.survey(result.party).solutions.size <= recipe(level).max_solutions
+  claim solver.survey(result.party).dead_ends >= recipe(level).min_dead_ends
+  claim every plan: Plan {
+    if playback.wins(result.party, plan) { lets_a_chance_go_by(result.party, plan) }
+  }
+
   wanted = recipe(level)
   var rng = random.stream(seed, level)
   loop {
@@ -72,6 +91,8 @@ pub fn Puzzle.generate(level: Level, seed: Seed) -> Puzzle {
 
 // Every party has a child who clings and another who throws.
 fn draw_party(wanted: Recipe, edit rng: Rng) -> Party {
+  claim result.cards.size == wanted.headcount
+
   habits = habits_by_difficulty[..wanted.habit_count]
   var usual_habits: List<Habit> = [:clings, :throws]
   while usual_habits.size < wanted.headcount {
@@ -93,16 +114,31 @@ fn draw_party(wanted: Recipe, edit rng: Rng) -> Party {
 
 fn pick<T: Copy>(choices: [T], edit rng: Rng) -> T { choices[rng.below(choices.size)] }
 
+// Whether the music plays on past a beat when it could have stopped on a child who has no treat.
+spec fn lets_a_chance_go_by(party: Party, plan: Plan) -> Bool {
+  shown = playback.scenes(party, plan, plan.end())
+  any index in 0..plan.stops.size {
+    start = if index == 0 { 0 } else { plan.stops[index - 1] }
+    any beat in start + party.shortest..plan.stops[index] {
+      not shown[beat].winners.has(shown[beat].holder)
+    }
+  }
+}
+
 // Whether she'd win just by stopping as soon as she may on any child who has no treat.
 fn is_obvious(party: Party, solutions: [Plan]) -> Bool {
-  solutions.any(solution => {
-    shown = playback.scenes(party, solution, solution.end())
-    for index, stop in solution.stops {
-      for beat in solution.music_start(index) + party.shortest..stop {
-        if not shown[beat].has_treat(shown[beat].holder) { return false }
-      }
-    }
+  solutions.any(solution => takes_every_chance(party, solution))
+}
 
-    true
-  })
+fn takes_every_chance(party: Party, plan: Plan) -> Bool {
+  claim result == not lets_a_chance_go_by(party, plan)
+
+  shown = playback.scenes(party, plan, plan.end())
+  for index, stop in plan.stops {
+    for beat in plan.music_start(index) + party.shortest..stop {
+      if not shown[beat].has_treat(shown[beat].holder) { return false }
+    }
+  }
+
+  true
 }
