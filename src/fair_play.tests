@@ -130,6 +130,11 @@ fn Player.check_circle(self, screen: Str) {
   expect reading.read_parcel(screen, cards) == ReadParcel { seat: now.holder, layers }
   expect reading.read_way(screen) == if @has_won() { none } else { some(now.way) }
   expect screen.contains("HOORAY!") == @has_won()
+  expect screen.contains("STOP!") == (@stops.has(@playhead) and not @has_won())
+
+  giver = @foresee(@playhead - 1).holder
+  has_trail = giver != now.holder and not @has_won()
+  expect reading.read_trail(screen, cards) == if has_trail { some(giver) } else { none }
 }
 
 fn Player.music_mark(self, beat: Int, then: Foresight) -> Text {

@@ -60,31 +60,40 @@ pub fn read_cards(screen: Str) -> List<ReadCard> {
   cards.sorted_by(card => card.bearing)
 }
 
-// `seat` is that of the card which it's in front of.
+// The column and row where this text first appears.
+fn locate(screen: Str, text: Str) -> (Int, Int)? {
+  for row, line in screen.lines() {
+    if line.cut_text(text) is (before, some(_)) { return (before.char_count(), row) }
+  }
+
+  none
+}
+
+// The seat of the card that a spot inside the circle is in front of.
+fn seat_facing(cards: [ReadCard], spot: Spot) -> Int {
+  cards.find_min_by(card => {
+    gap = (card.bearing - spot.bearing()).abs()
+    min(gap, 1.0 - gap)
+  }) else panic("there are no cards")
+}
+
 pub data ReadParcel { seat: Int, layers: Int }
 
 pub fn read_parcel(screen: Str, cards: [ReadCard]) -> ReadParcel {
-  lines = screen.lines()
-  for row, line in lines {
-    for lid in ["▄>o<▄", "\\ ★ /"] {
-      (before, some(_)) = line.cut_text(lid) else continue
-      column = before.char_count()
-      bearing = spot_at(column + 2, row).bearing()
-      seat = cards.find_min_by(card => {
-        gap = (card.bearing - bearing).abs()
-        min(gap, 1.0 - gap)
-      })
-
-      label = cells(lines[row + 1], column, 5)
-      layers = if label == "└───┘" { some(0) } else { label.to_int() }
-      return ReadParcel {
-        seat: seat else panic("there are no cards"),
-        layers: layers else panic("the parcel says {label}"),
-      }
-    }
+  (column, row) =
+    (locate(screen, "▄>o<▄") else locate(screen, "\\ ★ /")) else panic("there's no parcel")
+  label = cells(screen.lines()[row + 1], column, 5)
+  layers = if label == "└───┘" { some(0) } else { label.to_int() }
+  ReadParcel {
+    seat: seat_facing(cards, spot_at(column + 2, row)),
+    layers: layers else panic("the parcel says {label}"),
   }
+}
 
-  panic("there's no parcel")
+// The seat where the parcel's trail begins, which is a row below where its lid was.
+pub fn read_trail(screen: Str, cards: [ReadCard]) -> Int? {
+  (column, row) = try locate(screen, "○")
+  seat_facing(cards, spot_at(column, row - 1))
 }
 
 // The way that the middle of the circle says the parcel is going: 1 is clockwise, and -1 isn't.

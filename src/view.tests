@@ -42,6 +42,12 @@ test "a small window gets a message in place of half a party" {
   expect press(edit app, "", each((79, 24), (80, 23), (30, 2))).contains("The party needs 80×24.")
 }
 
+test "a large window shows the same party, in its middle" {
+  var app = App.new(1, 1)
+  lines = press(edit app, ">>> >", (100, 30)).lines()
+  expect lines[3..27].map(line => line.trim_prefix(" ".repeat(10))) == screen_after(">>> >").lines()
+}
+
 // The timeline's rows, with single spaces between their marks.
 fn timeline_rows(screen: Str) -> List<Text> {
   screen.lines()[18..20].map(line => line.words().list().join(" "))
@@ -68,6 +74,11 @@ test "the keys move, nudge and clear stops" {
   expect screen_after(">> >> \x1b[A+\x1b[B") == screen_after(">>> >> ")
   expect screen_after(">>> >> -") == screen_after(">>> > ")
   expect screen_after(">> >> rx") == screen_after("")
+}
+
+test "Home rewinds, and = is + without the shift key" {
+  expect screen_after(">> >\x1b[H") == screen_after(">> >r")
+  expect screen_after(">> =") == screen_after(">> +")
 }
 
 test "a long timeline scrolls to keep the playhead in sight" {
