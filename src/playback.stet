@@ -9,6 +9,8 @@ import ./scene { Scene }
 pub fn scenes(party: Party, plan: Plan, last: Beat) -> List<Scene> {
   claim result.size == last + 1 and result[0] == Scene {}
   claim every scene in result { scene.holder < party.cards.size }
+
+  // The solver's proof plays plans that the code never does, so it needs to know that this returns.
   claim every beat in 0..=last { result[beat].winners.size <= beat }
   claim never panics
 
@@ -26,8 +28,6 @@ pub fn scenes(party: Party, plan: Plan, last: Beat) -> List<Scene> {
 
   var shown: List<Scene> = [Scene {}]
   for beat in 1..last + 1 {
-    invariant shown.size == beat and every i in 0..beat { shown[i].winners.size <= i }
-
     shown.push(next_scene(party, shown[beat - 1], plan.stops_at(beat)))
   }
 

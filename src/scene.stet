@@ -129,7 +129,7 @@ pub fn Scene.after_beat(take self, party: Party) -> Scene {
 
 // The music stops, and the holder unwraps a layer.
 pub fn Scene.after_stop(take self) -> Scene {
-  require @winners.size < 72
+  require @winners.size < 72  // There are at most 72 beats to stop on.
 
   claim result.winners == @winners + [@holder]
   claim result.holder == @holder and result.direction == @direction and result.held == 0

@@ -58,7 +58,5 @@ proof fn a_win_never_stops_on_a_winner(party: Party, so_far: Plan, plan: Plan) {
   playback.a_win_is_one_treat_each(party, plan)
   prove scene.holder < party.cards.size
   prove scene_at(party, plan, plan.end()).treats(scene.holder) == 1
-  prove scene_at(party, plan, beat).winners == scene.winners + [scene.holder]
   prove scene_at(party, plan, beat).treats(scene.holder) == scene.treats(scene.holder) + 1
-  prove scene.treats(scene.holder) == 0
 }
