@@ -37,17 +37,39 @@ For a first win, run `tmp/main --party 1` and stop the music on beats 3, 5, 7 an
 - A plan wins exactly when it has a stop for each layer, every child has a treat, and every stretch
   of music is of a permitted length. In a win, no child has two treats.
 - On each beat, the parcel goes where the holder's habit sends it.
-- Two plans with the same stops up to some beat give the same party up to that beat, so rewinding
-  and changing a later stop can't change the past.
+- Two plans with the same stops up to some beat give the same party up to that beat.
+- Space adds or removes only the stop at the playhead. x removes just the stops from the playhead
+  on. - and + move the latest stop at or before the playhead, and those after it, by one beat, and
+  leave the others. An edit that's refused changes nothing.
+- None of those edits changes the party before the first beat that it touches. No other command but
+  `n` changes the plan or the party at all, and nor does playing by itself.
+- The solver finds every plan that wins, and no other.
+- The stop that a hint suggests can lead to a win, along with your stops before it. A hint only asks
+  you to move a stop if no win begins with your stops as far as that one. It says that your plan
+  wins exactly when it does.
+- Any party that you're given can be won, but not by stopping at every first chance. It has its
+  level's number of children, and no more solutions than its level allows. Each level's limits are
+  harder than those of the one below.
+
+The proofs stop at the game's state. None of them is about what's drawn, the words of a hint, or
+which key gives which command.
 
 ## What's checked as it runs
-- Each new party's solution is played through, and has to win, before you see the party.
-- The plan that a hint comes from is checked in the same way.
+- Each new party's solution is played through before you see the party, and so is the plan that a
+  hint comes from. The solver's proof says that both will win, so this is only a second check.
 
 ## What's only tested
-- The screen and the keys. A model player reads the cards off the screen, and has to foresee every
-  pass, treat and win. That is what ties the words on a card to the habit that's proved.
-- That the solver finds every win, which a hint relies on when it says that a stop can't lead to
-  one. It's compared with trying every plan.
+- The screen and the keys. A model player learns the habits and the keys for stepping and editing
+  from the help page, and reads the cards in the order that they sit. As she plays, rewinds and
+  adjusts, she has to foresee the parcel, its direction, each card's ▸ and treats, the timeline, the
+  commentary and the win. That is what ties the words on a card to the habit that's proved.
+- The words of a hint, playing by itself, and going on to a new party, mostly by examples.
+- Each level's numbers and habits, the permitted lengths of music, and that every party has a child
+  who clings and another who throws. The first 30 parties of each level, and some random ones, are
+  checked against NOTES.md.
+- The count of dead ends. A party is proved to reach its level's minimum by the solver's count, but
+  that count is only compared with a plain one.
 - That a party is always found. slow/every_party.stet makes all 59,994 of them in about two
   minutes, and the slowest takes about a tenth of a second.
+
+Nothing checks the colours.

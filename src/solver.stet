@@ -27,7 +27,7 @@ fn explore(party: Party, so_far: Plan, start: Scene, edit found: Survey) {
   proved require start == scene_at(party, so_far, so_far.end())
   proved require looks_right(party, so_far, start)
 
-  // It adds just the wins that begin with `so_far`.
+  // It adds only wins, and every win that begins with `so_far`.
   claim every plan in found.solutions { (old found.solutions).has(plan) or wins(party, plan) }
   claim every plan: Plan {
     if (old found.solutions).has(plan) or leads_to_win(party, so_far, plan) {
