@@ -1,4 +1,5 @@
 import ./samples { plan_of, small_party }
+import ./scene { Scene }
 
 // Stops the music at the first chance on each child who has no treat, without asking the solver.
 fn first_chances_win(party: Party) -> Bool {
@@ -72,3 +73,15 @@ test "a plan is obvious if it never lets a chance go by" {
 }
 
 expect first_chances_win(small_party())
+
+test "a winner who changes between throwing and skipping sends the parcel somewhere new" {
+  (level, seed) = each((1, 2), (2, 46))
+  drawn = Puzzle.generate(Level(level), Seed(seed)).party
+  for seat in 0..drawn.headcount() {
+    usual = Scene { holder: seat }
+    won = usual.after_stop()
+    if usual.habit(drawn) is :throws | :skips_one and won.habit(drawn) is :throws | :skips_one {
+      expect won.after_beat(drawn).holder != usual.after_beat(drawn).holder
+    }
+  }
+}
