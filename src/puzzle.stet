@@ -3,6 +3,7 @@ import random { Rng }
 import ./party { Card, Habit, Headcount, Party, PermittedLength }
 import ./plan { Plan }
 import ./playback
+import ./scene { behaves_differently_after_a_win }
 import ./solver
 
 pub type Level = Int where 1 <= it <= 6
@@ -14,6 +15,7 @@ pub const last_seed: Seed = 9999
 
 pub type Puzzle { pub readonly party: Party, pub readonly solution: Plan }
   claim playback.wins(@party, @solution)
+  claim every seat in 0..@party.cards.size { behaves_differently_after_a_win(@party, seat) }
 
 data Recipe {
   headcount: Headcount,

@@ -136,3 +136,16 @@ pub fn Scene.after_stop(take self) -> Scene {
 
   Scene { ..self, held: 0, winners: @winners + [@holder] }
 }
+
+// Whether having just won can change what this child does with the parcel, which it may not even if
+// the two habits have different names. It has to show going clockwise, since the parcel may never
+// turn around.
+pub spec fn behaves_differently_after_a_win(party: Party, seat: Int) -> Bool {
+  0 <= seat < party.cards.size and any other in 0..party.cards.size {
+    other != seat and any held in 0..=1 {
+      usual = Scene { holder: seat, held, winners: [other] }.after_beat(party)
+      won = Scene { holder: seat, held, winners: [other, seat] }.after_beat(party)
+      (usual.holder, usual.direction) != (won.holder, won.direction)
+    }
+  }
+}
