@@ -22,7 +22,9 @@
   and then the music stops if it's going to.
 - A throw goes to the child named on the card, and doesn't change the parcel's direction.
 - A child who was clinging or gloating starts counting afresh after a stop.
-- Every party has a child who clings and another who throws, and nobody's two habits are the same.
+- Every party has a child who clings and another who throws.
+- Nobody's two habits come to the same thing. So in a circle of four or five, no card has both
+  "throws" and "skips a child".
 - Music may last 2 to 4 beats or 3 to 5, depending on the party.
 - No party can be won just by stopping at the first chance on each child who has no treat.
 - Higher levels have more children or more habits, allow no more solutions, and ask for more dead

@@ -81,6 +81,8 @@ pub fn Puzzle.generate(level: Level, seed: Seed) -> Puzzle {
   var rng = random.stream(seed, level)
   loop {
     party = draw_party(wanted, edit rng)
+    if has_lookalike_habits(party) { continue }
+
     found = solver.survey(party)
     solution = found.solutions.first() else continue
     if found.solutions.size > wanted.max_solutions { continue }
@@ -115,6 +117,17 @@ fn draw_party(wanted: Recipe, edit rng: Rng) -> Party {
 }
 
 fn pick<T: Copy>(choices: [T], edit rng: Rng) -> T { choices[rng.below(choices.size)] }
+
+// In a circle of four or five, the child who is across is also the next but one.
+fn has_lookalike_habits(party: Party) -> Bool {
+  claim result
+    == any seat in 0..party.cards.size { not behaves_differently_after_a_win(party, seat) }
+
+  party.across_from(0) == 2
+    and party.cards.any(
+      card => (card.usual, card.after_win) is (:throws, :skips_one) | (:skips_one, :throws)
+    )
+}
 
 // Whether the music plays on past a beat when it could have stopped on a child who has no treat.
 spec fn lets_a_chance_go_by(party: Party, plan: Plan) -> Bool {

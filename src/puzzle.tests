@@ -74,14 +74,11 @@ test "a plan is obvious if it never lets a chance go by" {
 
 expect first_chances_win(small_party())
 
-test "a winner who changes between throwing and skipping sends the parcel somewhere new" {
+test "in circles of four and five, each child sends the parcel somewhere new after a win" {
   (level, seed) = each((1, 2), (2, 46))
   drawn = Puzzle.generate(Level(level), Seed(seed)).party
   for seat in 0..drawn.headcount() {
     usual = Scene { holder: seat }
-    won = usual.after_stop()
-    if usual.habit(drawn) is :throws | :skips_one and won.habit(drawn) is :throws | :skips_one {
-      expect won.after_beat(drawn).holder != usual.after_beat(drawn).holder
-    }
+    expect usual.after_stop().after_beat(drawn).holder != usual.after_beat(drawn).holder
   }
 }
