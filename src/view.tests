@@ -42,6 +42,13 @@ test "a small window gets a message in place of half a party" {
   expect press(edit app, "", each((79, 24), (80, 23), (30, 2))).contains("The party needs 80×24.")
 }
 
+test "a plan isn't cleared or given up while a small window hides it" {
+  var app = App.new(1, 1)
+  before = press(edit app, ">>> >> ")
+  _ = press(edit app, each("x", "nn"), (79, 24))
+  expect press(edit app, "") == before
+}
+
 test "a large window shows the same party, in its middle" {
   var app = App.new(1, 1)
   lines = press(edit app, ">>> >", (100, 30)).lines()
