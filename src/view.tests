@@ -49,6 +49,44 @@ test "a plan isn't cleared or given up while a small window hides it" {
   expect press(edit app, "") == before
 }
 
+type SmallWindow = narrow(TooFewColumns) | short(TooFewRows)
+type TooFewColumns = Int where 1 <= it < 80
+type TooFewRows = Int where 1 <= it < 24
+
+fn SmallWindow.size(self) -> (Int, Int) {
+  match self {
+    :narrow(columns) => (columns, 50)
+    :short(rows) => (200, rows)
+  }
+}
+
+fn render(edit session: ui.Session, edit app: App) -> Text {
+  session.render((edit provider) => with ui.View = edit provider { show(edit app) }).text()
+}
+
+test "no key and no wait changes anything while the window is too small" (
+  window: SmallWindow,
+  keys: List<Key>,
+  commands: List<u8>,
+) {
+  // She's planning, playing, reading the help, or being asked whether to give up.
+  var app = App.new(1, 1), session = ui.Session.new((80, 24))
+  session.send_keys(with_arrows(">>> >> <" + each("", "\r", "?", "n")))
+  screen = render(edit session, edit app)
+  before = copy app
+
+  session.resize(window.size())
+  for key in commands.map(choice => bindings[choice % bindings.size].0) + keys {
+    if key != :char('q') { session.send_event(:key(key, :plain)) }
+    session.advance(1s)
+    _ = render(edit session, edit app)
+    expect app == before
+  }
+
+  session.resize((80, 24))
+  expect render(edit session, edit app) == screen
+}
+
 test "a large window shows the same party, in its middle" {
   var app = App.new(1, 1)
   lines = press(edit app, ">>> >", (100, 30)).lines()
