@@ -38,4 +38,5 @@
 - A win is announced at its last stop.
 - Playing by itself pauses once the music after the last planned stop is as long as is permitted.
 - `n` goes to the next party number, and has to be pressed twice to give up an unfinished plan.
+- While the window is smaller than 80×24, the party waits, and no key changes it.
 - Nothing is saved between runs.

@@ -27,6 +27,22 @@ const bindings: List<(Key, Command)> = [
 ]
 
 pub fn show(edit app: App) {
+  ui.with_size((columns, rows) => {
+    if columns < stage.columns or rows < stage.rows { ask_for_room() } else { show_party(edit app) }
+  })
+
+  if ui.is_pressed(:char('q')) { ui.quit() }
+}
+
+// The party waits, and takes no keys, since she couldn't see what they did.
+fn ask_for_room() {
+  ui.canvas((edit screen) => {
+    screen.put(0, 0, "The party needs {stage.columns}×{stage.rows}.", stage.strong)
+    screen.put(0, 1, "Enlarge the window, or q to quit.", stage.plain)
+  })
+}
+
+fn show_party(edit app: App) {
   ui.canvas((edit screen) => draw_screen(edit screen, app))
   if app.is_showing_help { close_help_at_any_key(edit app) }
   for (key, command) in bindings {
@@ -35,8 +51,6 @@ pub fn show(edit app: App) {
 
   // The timer is named after the beat, so that each beat gets its own full time.
   if app.is_playing and ui.after("beat {app.game.playhead}", app.beat_time()) { app.play_beat() }
-
-  if ui.is_pressed(:char('q')) { ui.quit() }
 }
 
 // The key does nothing else, unless it's one that quits or suspends.
@@ -49,12 +63,6 @@ fn close_help_at_any_key(edit app: App) {
 }
 
 fn draw_screen(edit screen: Frame, app: App) {
-  if screen.columns < stage.columns or screen.rows < stage.rows {
-    screen.put(0, 0, "The party needs {stage.columns}×{stage.rows}.", stage.strong)
-    screen.put(0, 1, "Enlarge the window, or q to quit.", stage.plain)
-    return
-  }
-
   var frame = Frame.new((stage.columns, stage.rows))
   draw_title(edit frame, app)
   if app.is_showing_help {

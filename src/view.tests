@@ -75,7 +75,9 @@ test "no key and no wait changes anything while the window is too small" (
   screen = render(edit session, edit app)
   before = copy app
 
+  // The real event loop draws as soon as the window changes.
   session.resize(window.size())
+  _ = render(edit session, edit app)
   for key in commands.map(choice => bindings[choice % bindings.size].0) + keys {
     if key != :char('q') { session.send_event(:key(key, :plain)) }
     session.advance(1s)
@@ -85,6 +87,19 @@ test "no key and no wait changes anything while the window is too small" (
 
   session.resize((80, 24))
   expect render(edit session, edit app) == screen
+}
+
+test "playing carries on once the window is large enough again" {
+  var app = App.new(1, 1), session = ui.Session.new((80, 24))
+  session.send_keys("\r")
+  for size in [(80, 24), (79, 24), (80, 24)] {
+    session.resize(size)
+    _ = render(edit session, edit app)
+    session.advance(700ms)
+    _ = render(edit session, edit app)
+  }
+
+  expect app.game.playhead == 2 and app.is_playing
 }
 
 test "a large window shows the same party, in its middle" {
@@ -245,8 +260,8 @@ test "the help page gives the aim, how long a win lasts, and the marks" {
   )
 }
 
-test "q quits, even from the help page" {
-  var app = App.new(1, 1), session = ui.Session.new((80, 24))
+test "q quits, even from the help page or a small window" {
+  var app = App.new(1, 1), session = ui.Session.new(each((80, 24), (79, 24)))
   for keys in [each("", "?"), "q"] {
     expect not session.has_quit()
     session.send_keys(keys)
