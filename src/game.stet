@@ -23,6 +23,25 @@ pub type Nudge = earlier | later
 // There's enough music for every layer to take as long as is permitted.
 pub fn song_length(party: Party) -> Beat { party.headcount() * party.longest }
 
+// The song never runs out on a plan that would win.
+pub proof fn every_win_fits_the_song(party: Party, plan: Plan) {
+  require playback.wins(party, plan)
+
+  claim plan.end() <= song_length(party)
+
+  no_stop_is_later_than_the_longest_music(party, plan, plan.stops.size - 1)
+}
+
+proof fn no_stop_is_later_than_the_longest_music(party: Party, plan: Plan, index: Size) {
+  require playback.wins(party, plan) and index < plan.stops.size
+
+  claim plan.stops[index] <= (index + 1) * party.longest
+
+  if index > 0 {
+    no_stop_is_later_than_the_longest_music(party, plan, index - 1)
+  }
+}
+
 // The party ends when the last layer comes off, or else when the song runs out.
 fn last_beat(party: Party, plan: Plan) -> Beat {
   if plan.stops.size == party.headcount() { plan.end() } else { song_length(party) }
