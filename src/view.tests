@@ -1,4 +1,5 @@
 // A Session runs the view with no terminal.
+import extra/tui { Color, Run }
 import ./puzzle { Level, Seed }
 
 // In these tests, > and < stand for the right and left arrows.
@@ -122,6 +123,44 @@ test "the timeline shows who has the parcel, as far as she has planned or steppe
 test "the timeline marks a suspicious stop, and a second treat" {
   expect timeline_rows(screen_after("> >>>>> "))[1].starts_with("Music ├ ! ♪ ♪ ♪ ♪ ! ·")
   expect timeline_rows(screen_after(">> >> "))[1].starts_with("Music ├ ♪ ★ ♪ × ·")
+}
+
+// Types these keys, and returns the runs of one style that make up each row of the screen.
+fn runs_after(edit app: App, keys: Str) -> List<List<Run>> {
+  var session = ui.Session.new((80, 24))
+  session.send_keys(with_arrows(keys))
+  session.render((edit provider) => with ui.View = edit provider { show(edit app) }).runs()
+}
+
+// The colour of each place where this text appears in these rows.
+fn colors_of(rows: [List<Run>], text: Str) -> List<Color> {
+  rows.flat_map(row => row.flat_map(run => List.filled(run.text.count(text), run.style.color)))
+}
+
+test "a first treat is green, and each kind of mistake is red" {
+  var app = App.new(1, 1)
+  rows = runs_after(edit app, ">> >> >>>>>> ")
+  music = rows[19..20]
+  expect colors_of(music, "★") == [:green]
+  expect colors_of(music, "×") == [:red] and colors_of(music, "!") == [:red]
+  expect colors_of(music, "♪") == [:usual, :usual, :usual, :usual, :usual, :usual, :red]
+  expect colors_of(rows, "★×") == [:red] and colors_of(rows, "a second treat") == [:red]
+  expect colors_of(runs_after(edit app, "rx>>> >> >> >>> "), "Every child has a treat") == [:green]
+}
+
+test "each child has a colour of their own, on their card and on the timeline" {
+  var app = App.new(6, 1), seen = List<Color>()
+  rows = runs_after(edit app, ">>>>> >>> >>>> >>>> >>>>> >>>>> >>>>> >>>>> ")
+
+  // The whole party doesn't fit on the timeline at once.
+  initials = rows[18..19] + runs_after(edit app, "r")[18..19]
+  for card in app.game.puzzle.party.cards {
+    [color] = colors_of(rows[1..17], " {card.name} (") else panic("{card.name} has no card")
+    on_timeline = colors_of(initials, card.name.first_bytes(1))
+    expect not on_timeline.is_empty() and on_timeline.all(other => other == color)
+    expect not seen.has(color)
+    seen.push(color)
+  }
 }
 
 test "the permitted beats for the next stop are underlined" {
