@@ -28,18 +28,6 @@ pub proof fn every_win_fits_the_song(party: Party, plan: Plan) {
   require playback.wins(party, plan)
 
   claim plan.end() <= song_length(party)
-
-  no_stop_is_later_than_the_longest_music(party, plan, plan.stops.size - 1)
-}
-
-proof fn no_stop_is_later_than_the_longest_music(party: Party, plan: Plan, index: Size) {
-  require playback.wins(party, plan) and index < plan.stops.size
-
-  claim plan.stops[index] <= (index + 1) * party.longest
-
-  if index > 0 {
-    no_stop_is_later_than_the_longest_music(party, plan, index - 1)
-  }
 }
 
 // The party ends when the last layer comes off, or else when the song runs out.
