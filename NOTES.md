@@ -7,6 +7,15 @@
   permits, and nothing else.
 - **How many layers are there?** Taken to be one for each child, with a treat in each, so a child
   who unwraps two leaves another with none.
+- **Must a winner's very next pass be different?** Taken to be no, so long as the two habits can
+  differ. From level 4, "skips winners" may send the parcel just where the child's other habit
+  would have. Otherwise it couldn't share a card with passing, skipping a child or throwing.
+- **When has she earned the next level?** Taken to be when the plan wins as she presses `n`, even if
+  she hasn't watched it end. If she wins and then spoils the plan, she stays at the same level.
+- **Should `x` and `q` ask first, as `n` does?** Taken to be no, although there's no undo and `x` at
+  the start clears the whole plan.
+- **May different party numbers be the same puzzle?** Taken to be yes. Level 1 has only 364
+  puzzles, so about once in 180 times `n` gives the same one again, perhaps with other names.
 
 ## Rules that must always hold
 1. Each time I stop the music, exactly one layer comes off, and it goes to the child who is holding
@@ -16,6 +25,7 @@
 4. Every party that I'm given can be won within the permitted lengths of music.
 5. Rewinding shows me the same party again, and changing a stop never changes what came before it.
 6. A hint never leads me away from a win.
+7. A child who has just won has a different habit, and not the same one under another name.
 
 ## Other rules
 - The parcel starts with the child at the top, going clockwise. On each beat the child acts first,
@@ -23,8 +33,7 @@
 - A throw goes to the child named on the card, and doesn't change the parcel's direction.
 - A child who was clinging or gloating starts counting afresh after a stop.
 - Every party has a child who clings and another who throws.
-- Nobody's two habits come to the same thing. So in a circle of four or five, no card has both
-  "throws" and "skips a child".
+- In a circle of four or five, no card has both "throws" and "skips a child".
 - Music may last 2 to 4 beats or 3 to 5, depending on the party.
 - No party can be won just by stopping at the first chance on each child who has no treat.
 - Higher levels have more children or more habits, allow no more solutions, and ask for more dead

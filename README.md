@@ -6,7 +6,7 @@ stops so that everyone gets a treat, and keep each stretch of music to a permitt
 nobody suspects you.
 
 Each child's card shows how they pass: one clings, another throws it across. It also shows what
-they do when they've just won, so every stop changes where the parcel goes next.
+they do when they've just won, so every stop changes how the children pass.
 
 ## Playing
 It needs a UTF-8 terminal of at least 80×24.
@@ -37,13 +37,15 @@ For a first win, run `tmp/main --party 1` and stop the music on beats 3, 5, 7 an
 - A plan wins exactly when it has a stop for each layer, every child has a treat, and every stretch
   of music is of a permitted length. In a win, no child has two treats.
 - On each beat, the parcel goes where the holder's habit sends it.
+- No child's two habits always do the same thing. They may still agree on a given beat, as when a
+  child "skips winners" and there's no winner to skip.
 - Two plans with the same stops up to some beat give the same party up to that beat.
 - Space adds or removes only the stop at the playhead. x removes just the stops from the playhead
   on. - and + move the latest stop at or before the playhead, and those after it, by one beat, and
   leave the others. An edit that's refused changes nothing.
 - None of those edits changes the party before the first beat that it touches. No other command but
   `n` changes the plan or the party at all, and nor does playing by itself.
-- The solver finds every plan that wins, and no other.
+- The solver finds every plan that wins, and no other. The timeline is long enough for all of them.
 - The stop that a hint suggests can lead to a win, along with your stops before it. A hint only asks
   you to move a stop if no win begins with your stops as far as that one. It says that your plan
   wins exactly when it does.
@@ -52,7 +54,7 @@ For a first win, run `tmp/main --party 1` and stop the music on beats 3, 5, 7 an
   harder than those of the one below.
 
 The proofs stop at the game's state. None of them is about what's drawn, the words of a hint, or
-which key gives which command.
+which key makes which edit. Nor is the party that `n` picks.
 
 ## What's checked as it runs
 - Each new party's solution is played through before you see the party, and so is the plan that a
@@ -63,13 +65,13 @@ which key gives which command.
   from the help page, and reads the cards in the order that they sit. As she plays, rewinds and
   adjusts, she has to foresee the parcel, its direction, each card's ▸ and treats, the timeline, the
   commentary and the win. That is what ties the words on a card to the habit that's proved.
+- That nothing changes while the window is too small, whatever keys are pressed.
 - The words of a hint, playing by itself, and going on to a new party, mostly by examples.
+- The colours of the children, of treats and of mistakes, by examples. Nothing checks the others.
 - Each level's numbers and habits, the permitted lengths of music, and that every party has a child
   who clings and another who throws. The first 30 parties of each level, and some random ones, are
   checked against NOTES.md.
 - The count of dead ends. A party is proved to reach its level's minimum by the solver's count, but
   that count is only compared with a plain one.
 - That a party is always found. slow/every_party.stet makes all 59,994 of them in about two
-  minutes, and the slowest takes about a tenth of a second.
-
-Nothing checks the colours.
+  minutes, and the slowest takes a fraction of a second.
