@@ -46,7 +46,7 @@ test "a small window gets a message in place of half a party" {
 test "a plan isn't cleared or given up while a small window hides it" {
   var app = App.new(1, 1)
   before = press(edit app, ">>> >> ")
-  _ = press(edit app, each("x", "nn"), (79, 24))
+  _ = press(edit app, each("x", "nn", ">"), each((79, 24), (200, 1)))
   expect press(edit app, "") == before
 }
 
@@ -56,8 +56,8 @@ type TooFewRows = Int where 1 <= it < 24
 
 fn SmallWindow.size(self) -> (Int, Int) {
   match self {
-    :narrow(columns) => (columns, 50)
-    :short(rows) => (200, rows)
+    :narrow(columns) => (columns, 24)
+    :short(rows) => (80, rows)
   }
 }
 
@@ -67,8 +67,8 @@ fn render(edit session: ui.Session, edit app: App) -> Text {
 
 test "no key and no wait changes anything while the window is too small" (
   window: SmallWindow,
-  keys: List<Key>,
-  commands: List<u8>,
+  keys: [Key; 3],
+  commands: [u8; 5],
 ) {
   // She's planning, playing, reading the help, or being asked whether to give up.
   var app = App.new(1, 1), session = ui.Session.new((80, 24))
@@ -79,7 +79,7 @@ test "no key and no wait changes anything while the window is too small" (
   // The real event loop draws as soon as the window changes.
   session.resize(window.size())
   _ = render(edit session, edit app)
-  for key in commands.map(choice => bindings[choice % bindings.size].0) + keys {
+  for key in commands.map(choice => bindings[choice % bindings.size].0) + keys[..] {
     if key != :char('q') { session.send_event(:key(key, :plain)) }
     session.advance(1s)
     _ = render(edit session, edit app)
