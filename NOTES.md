@@ -1,51 +1,70 @@
 # Notes
 
 ## Open questions about the spec
-- **How long has a child "just won"?** Taken to be until the music next stops, so only the latest
-  winner behaves differently.
-- **What makes a pause look suspicious?** Taken to be music that's shorter or longer than the party
-  permits, and nothing else.
-- **How many layers are there?** Taken to be one for each child, with a treat in each, so a child
-  who unwraps two leaves another with none.
-- **Must a winner's very next pass be different?** Taken to be no, so long as the two habits can
-  differ. From level 4, "skips winners" may send the parcel just where the child's other habit
-  would have. Otherwise it couldn't share a card with passing, skipping a child or throwing.
-- **When has she earned the next level?** Taken to be when the plan wins as she presses `n`, even if
-  she hasn't watched it end. If she wins and then spoils the plan, she stays at the same level.
-- **Should `x` and `q` ask first, as `n` does?** Taken to be no, although there's no undo and `x` at
-  the start clears the whole plan.
-- **May different party numbers be the same puzzle?** Taken to be yes. Level 1 has only 364
-  puzzles, so about once in 180 times `n` gives the same one again, perhaps with other names.
+- **Does a watcher's card go on showing a stop that they noticed?** Taken to be no. It shows only on
+  that stop's beat, so stepping back from any noticed stop shows them calm. The timeline keeps the
+  `!`, and the commentary keeps naming the first mistake.
+- **Has a watcher "spoiled the plan" if it would have lost anyway?** Taken to be yes. At the last
+  layer the commentary names each watcher who noticed a stop, in place of any other mistake.
 
 ## Rules that must always hold
 1. Each time I stop the music, exactly one layer comes off, and it goes to the child who is holding
    the parcel. No layer comes off at any other time.
-2. I win exactly when every child has a treat and no pause looked suspicious.
+2. I win exactly when every child has a treat, every stretch of music is of a permitted length, and
+   no watcher noticed a stop.
 3. A child does what their card says, and nothing else.
-4. Every party that I'm given can be won within the permitted lengths of music.
+4. Every party that I'm given can be won within the permitted lengths of music and under its
+   watchers' eyes, and each of them rules out a plan that would otherwise win.
 5. Rewinding shows me the same party again, and changing a stop never changes what came before it.
 6. A hint never leads me away from a win.
 7. A child who has just won has a different habit, and not the same one under another name.
+8. A watcher notices exactly what their card says, judging only by the party up to that stop.
+9. Watchers never change how a child passes.
 
 ## Other rules
 - The parcel starts with the child at the top, going clockwise. On each beat the child acts first,
   and then the music stops if it's going to.
+- There's one layer for each child, with a treat in each, so a child who unwraps two leaves another
+  with none.
+- A child has "just won" until the music next stops, so only the latest winner behaves differently.
+- A winner's very next pass needn't be different, so long as the two habits can differ.
 - A throw goes to the child named on the card, and doesn't change the parcel's direction.
 - A child who was clinging or gloating starts counting afresh after a stop.
 - Every party has a child who clings and another who throws.
 - In a circle of four or five, no card has both "throws" and "skips a child".
 - Music may last 2 to 4 beats or 3 to 5, depending on the party.
-- No party can be won just by stopping at the first chance on each child who has no treat.
+- A stop is suspicious if its music was shorter or longer than is permitted, or a watcher noticed it.
+- Gran notices a stop whose stretch of music is exactly as long as each of the two before it. The
+  first stretch counts from beat 0.
+- Uncle notices a stop on a beat when the parcel didn't change hands. A stop on the beat when it
+  reaches a child who clings or gloats is fine.
+- Auntie notices a stop when it and the two before it went, in order, to three children who sit in a
+  row, either way round the circle. A row may run past the top seat.
+- Watchers remember every earlier stop, even a suspicious one or a second treat.
+- Level 1 has no watcher, levels 2 to 4 have one, and levels 5 and 6 have two different ones. Each
+  of the three turns up within the first 30 parties of every level from 2.
+- A level and a number always give the same party and watchers, within a second. Different numbers
+  may give the same puzzle.
+- No party can be won just by always taking the first chance, on a child who has no treat, that
+  nobody would notice.
 - Higher levels have more children or more habits, allow no more solutions, and ask for more dead
   ends. From level 1 to 6, a party has 4, 5, 6, 6, 7 or 8 children, at most 4, 3, 3, 2, 2 or 1
   solutions, and at least 2, 5, 10, 15, 25 or 40 dead ends. A dead end is an unfinished plan with no
-  mistake in it, whose next permitted stop can only go to a child with a treat.
+  mistake in it, whose next permitted stop can only go to a child with a treat or be noticed. A
+  noticed stop is a mistake.
 - "Sends it back" comes in at level 2, "gloats" at level 3, and "skips winners" at level 4.
-- A suspicious stop or a second treat is allowed and marked, so that she can see what follows.
+- A suspicious stop or a second treat is allowed and marked, so that she can see what follows. A
+  stop that's both is marked `!`.
+- At a noticed stop, the commentary says who noticed and why, even after an earlier mistake.
+- The ═══ band and the pause in playing follow the lengths alone. Nothing warns of a watcher before
+  the stop is made.
 - The timeline ends at the last layer, or else when every layer could have had its longest music.
 - The timeline shows who has the parcel only as far as the last stop or the playhead.
 - A win is announced at its last stop.
 - Playing by itself pauses once the music after the last planned stop is as long as is permitted.
-- `n` goes to the next party number, and has to be pressed twice to give up an unfinished plan.
+- `n` goes to the next party number, and has to be pressed twice to give up an unfinished plan. It
+  goes up a level if the plan wins as she presses it, even if she hasn't watched it end.
+- `x` and `q` don't ask first, and there's no undo.
+- On the help page, `w` turns to a second page, about the watchers.
 - While the window is smaller than 80×24, the party waits, and no key changes it.
 - Nothing is saved between runs.
