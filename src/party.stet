@@ -1,4 +1,4 @@
-// Who is at the party, the habits on their cards, and how long the music may play.
+// Who is at the party, the habits on their cards, who is watching, and how long the music may play.
 
 // Seats are numbered clockwise, and the parcel starts at seat 0.
 pub type Seat = Int where 0 <= it < 8
@@ -21,11 +21,27 @@ pub table Habit | extra_beats: Int {
 // A child follows `after_win` from unwrapping a layer until the music next stops.
 pub data Card { name: Text, usual: Habit, after_win: Habit } where usual != after_win
 
-pub data Party { cards: List<Card>, shortest: PermittedLength, longest: PermittedLength }
-  where 4 <= cards.size <= 8, shortest <= longest
+// A grown-up who looks out for one sign that the music is rigged.
+pub table Watcher | title: Str {
+  gran            | "Gran"
+  uncle           | "Uncle"
+  auntie          | "Auntie"
+}
+
+pub data Party {
+  cards: List<Card>,
+  shortest: PermittedLength,
+  longest: PermittedLength,
+  watchers: List<Watcher> = [],
+} where 4 <= cards.size <= 8, shortest <= longest
 
 // The parcel starts with this many layers too.
 pub fn Party.headcount(self) -> Headcount { @cards.size }
 
 // In an odd circle two children sit opposite, and this is the first of them going clockwise.
 pub fn Party.across_from(self, seat: Seat) -> Seat { (seat + @headcount() / 2) % @headcount() }
+
+// The next seat clockwise.
+pub fn Party.seat_after(self, seat: Seat) -> Seat {
+  if seat + 1 < @headcount() { seat + 1 } else { 0 }
+}

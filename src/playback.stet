@@ -1,9 +1,10 @@
 // What happens when a plan is tried at a party, and whether it wins.
 //
 // Every scene is worked out afresh from the party and the plan, so rewinding has nothing to undo.
-import ./party { Party, Seat }
+import ./party { Party, Seat, Watcher }
 import ./plan { Beat, Plan }
 import ./scene { Scene }
+import ./watching
 
 // Returns the scene at each beat from 0 to `last`. A stop comes just after its beat's pass.
 pub fn scenes(party: Party, plan: Plan, last: Beat) -> List<Scene> {
@@ -52,6 +53,15 @@ pub type Timing = too_short | natural | too_long
 pub fn timing(party: Party, length: Int) -> Timing {
   if length < party.shortest { return :too_short }
   if length > party.longest { :too_long } else { :natural }
+}
+
+// Whether this watcher notices a stop, where `index` counts the plan's stops from 0.
+pub fn notices(watcher: Watcher, party: Party, plan: Plan, index: Size) -> Bool {
+  require index < plan.stops.size
+
+  beat = plan.stops[index]
+  passed = scene_at(party, plan, beat - 1).after_beat(party)
+  watching.would_notice(watcher, party, plan.stops[..index], beat, passed)
 }
 
 // The first stop that comes suspiciously early or late.

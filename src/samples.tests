@@ -1,5 +1,5 @@
 // Parties that several modules' tests share.
-import ./party { Card, Habit, Party }
+import ./party { Card, Habit, Party, Watcher }
 import ./plan { Beat, Plan }
 
 const names = ["Ada", "Ben", "Cleo", "Dev", "Esme", "Finn", "Gus", "Hana"]
@@ -17,6 +17,18 @@ pub fn party_of(habits: [(Habit, Habit)]) -> Party {
 // Ben clings and Dev throws.
 pub fn small_party() -> Party {
   party_of([(:passes, :skips_one), (:clings, :passes), (:passes, :sends_back), (:throws, :passes)])
+}
+
+// The children of level 1, party 1, under these watchers' eyes.
+pub fn first_party(watchers: [Watcher]) -> Party {
+  cards: List<Card> = [
+    Card { name: "Arlo", usual: :throws, after_win: :passes },
+    Card { name: "Ben", usual: :clings, after_win: :throws },
+    Card { name: "Cai", usual: :clings, after_win: :skips_one },
+    Card { name: "Dev", usual: :passes, after_win: :clings },
+  ]
+
+  Party { cards, shortest: 2, longest: 4, watchers: copy watchers }
 }
 
 pub fn plan_of(stops: [Beat]) -> Plan {
