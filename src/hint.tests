@@ -1,6 +1,6 @@
 import ./plan { Beat }
-import ./puzzle { Level, Seed }
-import ./samples { plan_of }
+import ./puzzle { Level, Seed, puzzle_of }
+import ./samples { first_party, plan_of }
 
 // This party is won at beats 3, 5, 7 and 10.
 fn hint_after(stops: [Beat]) -> Text { words(Puzzle.generate(1, 1), plan_of(stops)) }
@@ -9,6 +9,13 @@ expect hint_after([]) == "Hint: try stop 1 on beat 3."
 expect hint_after([3, 5]) == "Hint: so far, so good. Try stop 3 on beat 7."
 expect hint_after([3, 4, 7]) == "Hint: stop 2 can't lead to a win. Try it on beat 5 instead."
 expect hint_after([3, 5, 7, 10]) == "Hint: this plan wins. Watch it to the end."
+
+test "a hint leads past the watchers" {
+  watched = puzzle_of(first_party([:gran, :auntie]))
+  expect words(watched, plan_of([3, 5, 7, 10]))
+    == "Hint: stop 2 can't lead to a win. Try it on beat 7 instead."
+  expect words(watched, plan_of([3, 7, 10, 12])) == "Hint: this plan wins. Watch it to the end."
+}
 
 test "a hint never asks her to give up a stop that could win" (level: Level, seed: Seed) {
   made = Puzzle.generate(level, seed)

@@ -64,10 +64,17 @@ pub fn notices(watcher: Watcher, party: Party, plan: Plan, index: Size) -> Bool 
   watching.would_notice(watcher, party, plan.stops[..index], beat, passed)
 }
 
-// The first stop that comes suspiciously early or late.
-pub fn first_suspicious_stop(party: Party, plan: Plan) -> Size? {
+// Whether a stop comes too early or too late, or a watcher notices it.
+pub fn is_suspicious(party: Party, plan: Plan, index: Size) -> Bool {
+  require index < plan.stops.size
+
+  timing(party, plan.music_length(index)) is not :natural
+    or party.watchers.any(watcher => notices(watcher, party, plan, index))
+}
+
+fn first_suspicious_stop(party: Party, plan: Plan) -> Size? {
   for index in 0..plan.stops.size {
-    if timing(party, plan.music_length(index)) is not :natural { return index }
+    if is_suspicious(party, plan, index) { return index }
   }
 
   none
@@ -80,6 +87,9 @@ pub fn wins(party: Party, plan: Plan) -> Bool {
         party.shortest
           <= plan.stops[i] - (if i == 0 { 0 } else { plan.stops[i - 1] })
           <= party.longest
+      })
+      and (every i in 0..plan.stops.size {
+        every watcher in party.watchers { not notices(watcher, party, plan, i) }
       })
       and every seat in 0..party.cards.size { scene_at(party, plan, plan.end()).winners.has(seat) })
 

@@ -1,4 +1,4 @@
-import ./samples { plan_of, small_party }
+import ./samples { first_party, plan_of, small_party }
 
 fn winners(stops: [Beat]) -> List<Seat> {
   planned = plan_of(stops)
@@ -26,6 +26,17 @@ test "it isn't a win if everyone has a treat but the music was too short or too 
   expect not wins(small_party(), plan_of([1, 3, 7, 10]))
   expect winners([5, 7, 11, 14]) == [1, 3, 2, 0]
   expect not wins(small_party(), plan_of([5, 7, 11, 14]))
+}
+
+test "it isn't a win if everyone has a treat but a watcher noticed a stop" {
+  equal_stretches = plan_of([3, 6, 9, 11])
+  seats_in_a_row = plan_of([3, 5, 7, 10])
+  expect wins(first_party([]), equal_stretches) and wins(first_party([]), seats_in_a_row)
+  expect not wins(first_party([:gran]), equal_stretches)
+  expect wins(first_party([:gran]), seats_in_a_row)
+  expect wins(first_party([:auntie]), equal_stretches)
+  expect not wins(first_party([:auntie]), seats_in_a_row)
+  expect not wins(first_party([:gran, :auntie]), each(equal_stretches, seats_in_a_row))
 }
 
 test "changing the later stops doesn't change what came before" (

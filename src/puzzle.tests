@@ -1,6 +1,12 @@
 import ./samples { plan_of, small_party }
 import ./scene { Scene }
 
+// Lets other tests play a party that was made by hand.
+pub fn puzzle_of(party: Party) -> Puzzle {
+  solution = solver.survey(party).solutions.first() else panic("the party can't be won")
+  Puzzle { party, solution }
+}
+
 // Stops the music at the first chance on each child who has no treat, without asking the solver.
 fn first_chances_win(party: Party) -> Bool {
   var planned = Plan.new()

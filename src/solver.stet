@@ -5,11 +5,13 @@ import ./party { Party, Seat }
 import ./plan { Beat, Plan }
 import ./playback { scene_at, wins }
 import ./scene { Scene }
+import ./watching { would_anyone_notice }
 
 pub data Survey {
   // Those with earlier stops come first.
   solutions: List<Plan> = [],
-  // The unfinished plans that look right, but whose next stop can only go to a child with a treat.
+  // The unfinished plans that look right, but whose next stop can only go to a child with a treat
+  // or be noticed.
   dead_ends: Size = 0,
 }
 
@@ -72,6 +74,7 @@ fn explore(party: Party, so_far: Plan, start: Scene, edit found: Survey) {
     }
 
     if length < party.shortest or scene.has_treat(scene.holder) { continue }
+    if would_anyone_notice(party, so_far.stops, so_far.end() + length, scene) { continue }
 
     is_dead_end = false
     var longer = copy so_far

@@ -1,7 +1,7 @@
-import ./party { Card, Habit, PermittedLength }
+import ./party { Card, Habit, PermittedLength, Watcher }
 import ./plan { Beat }
 import ./playback
-import ./samples { party_of, plan_of, small_party }
+import ./samples { first_party, party_of, plan_of, small_party }
 
 // Tries every plan whose music is of a permitted length.
 fn all_winning_stops(party: Party) -> List<List<Beat>> {
@@ -20,15 +20,17 @@ fn all_winning_stops(party: Party) -> List<List<Beat>> {
   plans.filter(stops => playback.wins(party, plan_of(stops)))
 }
 
-// Counts the unfinished plans that start with `stops` and give nobody two treats, but soon have to.
+// Counts the unfinished plans that start with `stops` and have no mistake, but soon have to.
 fn count_dead_ends(party: Party, stops: List<Beat>) -> Int {
   if stops.size == party.cards.size { return 0 }
 
   var count = 0, can_go_on = false
   for length in party.shortest..=party.longest {
     beat = Beat((stops.last() else 0) + length)
-    winners = playback.scene_at(party, plan_of(stops + [beat]), beat).winners
-    if Set.of(winners).size == winners.size {
+    longer = plan_of(stops + [beat])
+    winners = playback.scene_at(party, longer, beat).winners
+    if Set.of(winners).size == winners.size
+        and not playback.is_suspicious(party, longer, stops.size) {
       can_go_on = true
       count += count_dead_ends(party, stops + [beat])
     }
@@ -47,6 +49,23 @@ test "a party can't be won if the throwers keep the parcel to themselves" {
   expect survey(Party { ..party, shortest: 1, longest: 2 }) == Survey { dead_ends: 2 }
 }
 
+fn winning_stops(watchers: [Watcher]) -> List<List<Beat>> {
+  survey(first_party(watchers)).solutions.map(found => found.stops)
+}
+
+test "watchers can leave one win, or none" {
+  expect winning_stops([:gran, :auntie]) == [[3, 7, 10, 12]]
+  expect winning_stops([:uncle]).is_empty()
+}
+
+test "a stop that would be noticed is no way out of a dead end" {
+  // The only way on is to stop on every beat, as the parcel goes from each child to the next.
+  children = party_of(List.filled(4, (Habit.passes, Habit.skips_winners)))
+  party = Party { ..children, shortest: 1, longest: 1 }
+  expect survey(party) == Survey { solutions: [plan_of([1, 2, 3, 4])] }
+  expect survey(Party { ..party, watchers: [each(:gran, :auntie)] }) == Survey { dead_ends: 1 }
+}
+
 type Spread = Int where 0 <= it <= 2
 
 test "it finds just the plans that win, and counts the dead ends" (
@@ -54,8 +73,14 @@ test "it finds just the plans that win, and counts the dead ends" (
   headcount: party.Headcount,
   shortest: PermittedLength,
   spread: Spread,
+  watchers: Set<Watcher>,
 ) {
-  drawn = Party { cards: copy cards[..headcount], shortest, longest: min(shortest + spread, 9) }
+  drawn = Party {
+    cards: copy cards[..headcount],
+    shortest,
+    longest: min(shortest + spread, 9),
+    watchers: watchers.keys(),
+  }
 
   expect survey(drawn).solutions.map(found => found.stops) == all_winning_stops(drawn)
   expect survey(drawn).dead_ends == count_dead_ends(drawn, [])

@@ -19,6 +19,10 @@ pub fn would_notice(
   }
 }
 
+pub fn would_anyone_notice(party: Party, earlier: [Beat], beat: Beat, passed: Scene) -> Bool {
+  party.watchers.any(watcher => would_notice(watcher, party, earlier, beat, passed))
+}
+
 fn is_third_equal_stretch(earlier: [Beat], beat: Beat) -> Bool {
   count = earlier.size
   if count < 2 { return false }
