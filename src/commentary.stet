@@ -1,6 +1,7 @@
 // Puts into words what has just happened, and how the party is going.
 import ./game { Game }
-import ./party { Party }
+import ./party { Party, Watcher }
+import ./plan { Beat, Plan }
 import ./playback
 import ./scene { Scene }
 
@@ -42,7 +43,8 @@ fn pass_words(party: Party, before: Scene, after: Scene) -> Text {
   }
 }
 
-// The earliest thing that has gone wrong by the playhead, or else what to do next.
+// What the watchers have just noticed, or the earliest thing that has gone wrong by the playhead,
+// or else what to do next.
 pub fn outlook(game: Game) -> Remark {
   if game.is_won() {
     return Remark {
@@ -51,9 +53,10 @@ pub fn outlook(game: Game) -> Remark {
     }
   }
 
-  if first_mistake(game) is some(text) { return Remark { text, mood: :trouble } }
-
   party = game.puzzle.party
+  trouble = watchers_words(party, game.plan, game.playhead) else first_mistake(game)
+  if trouble is some(text) { return Remark { text, mood: :trouble } }
+
   now = game.scene()
   length = game.playhead - game.plan.latest_stop(game.playhead)
   holder = party.cards[now.holder].name
@@ -76,6 +79,34 @@ pub fn outlook(game: Game) -> Remark {
   }
 }
 
+// Any two of these fit on a line, after "Plan spoiled!".
+table sighting(watcher: Watcher) -> Str {
+  :gran   => "3 equal stretches"
+  :uncle  => "it wasn't passed"
+  :auntie => "3 seats in a row"
+}
+
+// Who notices a stop on this beat, and why. At the last layer, it names all who spoiled the plan.
+fn watchers_words(party: Party, plan: Plan, beat: Beat) -> Text? {
+  is_last_layer = plan.stops.size == party.headcount() and beat == plan.end()
+  var sentences = List<Text>()
+  for watcher in party.watchers {
+    if playback.who_notices(party, plan, beat).has(watcher) {
+      sentences.push("{watcher.title} noticed {sighting(watcher)}.")
+    } else if is_last_layer and first_noticed_stop(watcher, party, plan) is some(index) {
+      sentences.push("{watcher.title} noticed stop {index + 1}.")
+    }
+  }
+
+  if sentences.is_empty() { return none }
+  if is_last_layer { sentences.insert(0, "Plan spoiled!") }
+  sentences.join(" ")
+}
+
+fn first_noticed_stop(watcher: Watcher, party: Party, plan: Plan) -> Size? {
+  plan.stops.find_where(stop => playback.who_notices(party, plan, stop).has(watcher))
+}
+
 fn first_mistake(game: Game) -> Text? {
   party = game.puzzle.party
   winners = game.scene().winners
@@ -86,6 +117,12 @@ fn first_mistake(game: Game) -> Text? {
       :too_short => return "Stop {index + 1} looked suspicious: it came after only {beats}."
       :too_long => return "Stop {index + 1} looked suspicious: it took all of {beats}."
       :natural => {}
+    }
+
+    noticers = playback.who_notices(party, game.plan, game.plan.stops[index])
+    if not noticers.is_empty() {
+      names = noticers.map(watcher => watcher.title).join(" and ")
+      return "Stop {index + 1} looked suspicious to {names}."
     }
 
     if winners[..index].has(winner) {

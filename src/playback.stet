@@ -64,6 +64,12 @@ pub fn notices(watcher: Watcher, party: Party, plan: Plan, index: Size) -> Bool 
   watching.would_notice(watcher, party, plan.stops[..index], beat, passed)
 }
 
+// Those who notice a stop on this beat, which is nobody if the music plays on.
+pub fn who_notices(party: Party, plan: Plan, beat: Beat) -> List<Watcher> {
+  index = plan.stops.find(beat) else return []
+  party.watchers.filter(watcher => notices(watcher, party, plan, index))
+}
+
 // Whether a stop comes too early or too late, or a watcher notices it.
 pub fn is_suspicious(party: Party, plan: Plan, index: Size) -> Bool {
   require index < plan.stops.size

@@ -66,12 +66,12 @@ fn draw_number(edit frame: Frame, column: Int, beat: Beat, beat_width: Int, play
 fn music_mark(party: Party, plan: Plan, beat: Beat, then: Scene) -> (Str, Style) {
   if beat == 0 { return ("├", stage.plain) }
 
-  timing = playback.timing(party, beat - plan.latest_stop(beat - 1))
-  if not plan.stops_at(beat) {
+  index = plan.stops.find(beat) else {
+    timing = playback.timing(party, beat - plan.latest_stop(beat - 1))
     return ("♪", if timing is :too_long { stage.bad } else { stage.plain })
   }
 
-  if timing is not :natural { return ("!", stage.bad) }
+  if playback.is_suspicious(party, plan, index) { return ("!", stage.bad) }
   if then.treats(then.holder) > 1 { ("×", stage.bad) } else { ("★", stage.good) }
 }
 

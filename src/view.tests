@@ -1,6 +1,9 @@
 // A Session runs the view with no terminal.
 import extra/tui { Color, Run }
-import ./puzzle { Level, Seed }
+import ./game { Game }
+import ./party { Watcher }
+import ./puzzle { Level, Seed, puzzle_of }
+import ./samples { first_party }
 
 // In these tests, > and < stand for the right and left arrows.
 fn with_arrows(keys: Str) -> Text { keys.replace(">", "\x1b[C").replace("<", "\x1b[D") }
@@ -15,6 +18,12 @@ fn press(edit app: App, keys: Str, size: (Int, Int) = (80, 24)) -> Text {
 // At this party Arlo throws, Ben and Cai cling, and Dev passes. It's won at beats 3, 5, 7 and 10.
 fn screen_after(keys: Str) -> Text {
   var app = App.new(1, 1)
+  press(edit app, keys)
+}
+
+// The same children, with these watchers.
+fn watched_screen_after(watchers: [Watcher], keys: Str) -> Text {
+  var app = App { level: 1, seed: 1, game: Game.new(puzzle_of(first_party(watchers))) }
   press(edit app, keys)
 }
 
@@ -211,6 +220,32 @@ test "the first mistake is named until she rewinds past it" {
 
 test "a win is announced" {
   expect screen_after(">>> >> >> >>> ").contains("nobody suspects a thing")
+}
+
+test "a noticed stop is marked, and keeps a treat for everyone from being a win" {
+  screen = watched_screen_after([:gran], ">>> >>> >>> >> ")
+  expect timeline_rows(screen)[1] == "Music ├ ♪ ♪ ★ ♪ ♪ ★ ♪ ♪ ! ♪ ★"
+  expect screen.count(" ★ ─╮") + screen.count(" ★ ━┓") == 4 and not screen.contains("HOORAY!")
+  expect screen.contains("Plan spoiled! Gran noticed stop 3.")
+  expect watched_screen_after([:gran], ">>> >> >> >>> ").contains("HOORAY!")
+  expect screen_after(">>> >>> >>> >> ").contains("HOORAY!")
+}
+
+test "the commentary says who noticed and why, and names them until she rewinds past it" {
+  expect watched_screen_after([:gran], ">>> >>> >>> ").contains(" Gran noticed 3 equal stretches.")
+  expect watched_screen_after([:gran], ">>> >>> >>> >")
+    .contains("Stop 3 looked suspicious to Gran.")
+  expect watched_screen_after([:gran], ">>> >>> >>> <").contains("Cai already has a treat.")
+}
+
+test "an earlier mistake doesn't hide what a watcher has just noticed" {
+  expect watched_screen_after([:gran], "> > > ").contains("Gran noticed 3 equal stretches.")
+  expect watched_screen_after([:gran], "> > > >").contains("Stop 1 looked suspicious: it came")
+}
+
+test "nothing below the circle warns of a watcher before the stop is made" {
+  keys = ">>> >>> " + each("", ">>>", ">>>>")
+  expect watched_screen_after([:gran], keys).lines()[17..] == screen_after(keys).lines()[17..]
 }
 
 test "a refusal is explained until the next key" {
