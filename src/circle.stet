@@ -12,13 +12,14 @@ const height = 16
 const card_width = 24
 const middle = stage.columns / 2
 
-// The top left corner of each card, in columns and in rows below `top`.
+// The top left corner of each card, in columns and in rows below `top`. The first four rows on each
+// side are left for the watchers.
 table card_corners(headcount: Headcount) -> List<(Int, Int)> {
   4 => [(28, 0), (56, 6), (28, 12), (0, 6)]
   5 => [(28, 0), (56, 4), (44, 12), (12, 12), (0, 4)]
-  6 => [(28, 0), (55, 3), (55, 9), (28, 12), (1, 9), (1, 3)]
-  7 => [(28, 0), (53, 2), (56, 7), (42, 12), (14, 12), (0, 7), (3, 2)]
-  8 => [(28, 0), (53, 2), (56, 6), (53, 10), (28, 12), (3, 10), (0, 6), (3, 2)]
+  6 => [(28, 0), (55, 4), (55, 9), (28, 12), (1, 9), (1, 4)]
+  7 => [(28, 0), (53, 4), (56, 8), (42, 12), (14, 12), (0, 8), (3, 4)]
+  8 => [(28, 0), (53, 4), (56, 8), (53, 12), (28, 12), (3, 12), (0, 8), (3, 4)]
 }
 
 pub fn draw(edit frame: Frame, game: Game) {
@@ -61,7 +62,15 @@ fn draw_card(edit frame: Frame, party: Party, now: Scene, seat: Seat) {
   row = top + row_below_top
   is_holder = seat == now.holder
   border = Style { color: stage.party_color(seat), bold: is_holder }
-  stage.draw_box(edit frame, column, row, card_width, 4, is_holder, border)
+  stage.draw_box(
+    edit frame,
+    column,
+    row,
+    card_width,
+    4,
+    if is_holder { :heavy } else { :light },
+    border,
+  )
 
   card = party.cards[seat]
   frame.put(column + 2, row, " {card.name} ({face(party, now, seat)}) ", stage.child_style(seat))

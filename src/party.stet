@@ -33,7 +33,11 @@ pub data Party {
   shortest: PermittedLength,
   longest: PermittedLength,
   watchers: List<Watcher> = [],
-} where 4 <= cards.size <= 8, shortest <= longest
+} where 4 <= cards.size <= 8, shortest <= longest, are_few_and_different(watchers)
+
+fn are_few_and_different(watchers: [Watcher]) -> Bool {
+  watchers.size < 2 or watchers.size == 2 and watchers[0] != watchers[1]
+}
 
 // The parcel starts with this many layers too.
 pub fn Party.headcount(self) -> Headcount { @cards.size }

@@ -60,6 +60,34 @@ pub fn read_cards(screen: Str) -> List<ReadCard> {
   cards.sorted_by(card => card.bearing)
 }
 
+pub data ReadWatcher { name: Text, rule: Text, has_noticed: Bool }
+
+// The watchers' cards from left to right. Each has to be whole.
+pub fn read_watchers(screen: Str) -> List<ReadWatcher> {
+  lines = screen.lines()
+  var watchers = List<ReadWatcher>()
+  for row, line in lines {
+    for column, char in line.char_list() {
+      if char is '┌' | '╔' { watchers.push(read_watcher(lines[row..row + 4], column)) }
+    }
+  }
+
+  watchers
+}
+
+fn read_watcher(lines: [Str], column: Int) -> ReadWatcher {
+  edges = lines.map(line => cells(line, column, 1) + cells(line, column + 26, 1)).join("")
+  insides = lines.map(line => cells(line, column + 1, 25).replace("╌", "").replace("═", ""))
+  [name, face, verb] = insides[0].words().list() else panic("a watcher's card says {insides[0]}")
+  has_noticed = match (face, verb, edges[..]) {
+    ("(-_-)", "notices", "┌┐╎╎╎╎└┘") => false
+    ("(O_O)", "NOTICED!", "╔╗║║║║╚╝") => true
+    else => panic("{name}'s card is neither calm nor alarmed")
+  }
+
+  ReadWatcher { name, rule: insides[1..].map(line => line.trim()).join(" "), has_noticed }
+}
+
 // The column and row where this text first appears.
 fn locate(screen: Str, text: Str) -> (Int, Int)? {
   for row, line in screen.lines() {

@@ -73,13 +73,13 @@ test "it finds just the plans that win, and counts the dead ends" (
   headcount: party.Headcount,
   shortest: PermittedLength,
   spread: Spread,
-  watchers: Set<Watcher>,
+  watchers: [Watcher?; 2],
 ) {
   drawn = Party {
     cards: copy cards[..headcount],
     shortest,
     longest: min(shortest + spread, 9),
-    watchers: watchers.keys(),
+    watchers: Set.of(watchers.filter_map(watcher => watcher)).keys(),
   }
 
   expect survey(drawn).solutions.map(found => found.stops) == all_winning_stops(drawn)

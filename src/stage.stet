@@ -24,6 +24,13 @@ pub fn put_centered(edit frame: Frame, middle: Int, row: Int, text: Str, style: 
   frame.put(middle - text.char_count() / 2, row, text, style)
 }
 
+pub table Border | lines: [Str; 6] {
+  light          | ["╭", "─", "╮", "│", "╰", "╯"]
+  heavy          | ["┏", "━", "┓", "┃", "┗", "┛"]
+  dashed         | ["┌", "╌", "┐", "╎", "└", "┘"]
+  double         | ["╔", "═", "╗", "║", "╚", "╝"]
+}
+
 // Draws a border, and blanks what's inside it.
 pub fn draw_box(
   edit frame: Frame,
@@ -31,11 +38,10 @@ pub fn draw_box(
   row: Int,
   width: Int,
   height: Int,
-  is_heavy: Bool,
+  border: Border,
   style: Style,
 ) {
-  lines = if is_heavy { ["┏", "━", "┓", "┃", "┗", "┛"] } else { ["╭", "─", "╮", "│", "╰", "╯"] }
-  [top_left, across, top_right, side, bottom_left, bottom_right] = lines
+  [top_left, across, top_right, side, bottom_left, bottom_right] = border.lines
   frame.put(column, row, "{top_left}{across.repeat(width - 2)}{top_right}", style)
   for inside in 1..height - 1 {
     frame.put(column, row + inside, "{side}{" ".repeat(width - 2)}{side}", style)

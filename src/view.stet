@@ -4,6 +4,7 @@ import extra/tui { Frame, Key, Style }
 import ./app { App, Command }
 import ./circle
 import ./commentary
+import ./grown_ups
 import ./help
 import ./stage
 import ./timeline
@@ -69,6 +70,7 @@ fn draw_screen(edit screen: Frame, app: App) {
     help.draw_page(edit frame)
   } else {
     circle.draw(edit frame, app.game)
+    grown_ups.draw(edit frame, app.game.puzzle.party, app.game.plan, app.game.playhead)
     timeline.draw(edit frame, app.game)
     draw_commentary(edit frame, app)
     help.draw_key_line(edit frame)

@@ -3,6 +3,7 @@ import extra/tui { Color, Run }
 import ./game { Game }
 import ./party { Watcher }
 import ./puzzle { Level, Seed, puzzle_of }
+import ./reading
 import ./samples { first_party }
 
 // In these tests, > and < stand for the right and left arrows.
@@ -220,6 +221,13 @@ test "the first mistake is named until she rewinds past it" {
 
 test "a win is announced" {
   expect screen_after(">>> >> >> >>> ").contains("nobody suspects a thing")
+}
+
+test "a watcher's card shows a noticed stop until she steps back" {
+  noticed = watched_screen_after([:gran, :auntie], ">>> >> >> ")
+  expect noticed.contains("Gran (-_-) notices") and noticed.contains("Auntie (O_O) NOTICED!")
+  expect watched_screen_after([:gran, :auntie], ">>> >> >> <").contains("Auntie (-_-) notices")
+  expect reading.read_watchers(screen_after("")).is_empty()
 }
 
 test "a noticed stop is marked, and keeps a treat for everyone from being a win" {
