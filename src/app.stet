@@ -1,5 +1,6 @@
 // The state of the interface, and what the player can do to it.
 import ./game { Game, Nudge, Refusal }
+import ./help
 import ./hint
 import ./plan { Beat }
 import ./playback
@@ -12,7 +13,7 @@ pub data App {
   // An answer to the last command, which is shown until the next.
   notice: Text? = none,
   is_playing: Bool = false,
-  is_showing_help: Bool = false,
+  help_page: help.Page? = none,
   // She has just asked for a new party, and been warned that her plan would be lost.
   is_leaving: Bool = false,
 }
@@ -92,7 +93,7 @@ fn App.carry_out(edit self, command: Command) {
     :hint => @notice = hint.words(@game.puzzle, @game.plan)
     :play_or_pause => @play_or_pause()
     :new_party => @leave_party()
-    :help => @is_showing_help = true
+    :help => @help_page = :basics
   }
 }
 

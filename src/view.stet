@@ -45,7 +45,7 @@ fn ask_for_room() {
 
 fn show_party(edit app: App) {
   ui.canvas((edit screen) => draw_screen(edit screen, app))
-  if app.is_showing_help { close_help_at_any_key(edit app) }
+  if app.help_page is not none { turn_or_close_help(edit app) }
   for (key, command) in bindings {
     if ui.is_pressed(key) { app.obey(command) }
   }
@@ -54,11 +54,13 @@ fn show_party(edit app: App) {
   if app.is_playing and ui.after("beat {app.game.playhead}", app.beat_time()) { app.play_beat() }
 }
 
-// The key does nothing else, unless it's one that quits or suspends.
-fn close_help_at_any_key(edit app: App) {
+// w turns to the second page, and any other key closes the help. The key does nothing else, unless
+// it's one that quits or suspends.
+fn turn_or_close_help(edit app: App) {
   ui.intercept_keys(event => {
     if event is :key(:char('q'), _) | :key(_, :ctrl) { return false }
-    app.is_showing_help = false
+    turns_page = app.help_page == :basics and event is :key(:char('w'), _)
+    app.help_page = if turns_page { :watchers } else { none }
     true
   })
 }
@@ -66,8 +68,8 @@ fn close_help_at_any_key(edit app: App) {
 fn draw_screen(edit screen: Frame, app: App) {
   var frame = Frame.new((stage.columns, stage.rows))
   draw_title(edit frame, app)
-  if app.is_showing_help {
-    help.draw_page(edit frame)
+  if app.help_page is some(page) {
+    help.draw_page(edit frame, page)
   } else {
     circle.draw(edit frame, app.game)
     grown_ups.draw(edit frame, app.game.puzzle.party, app.game.plan, app.game.playhead)

@@ -342,9 +342,29 @@ test "the help page gives the aim, how long a win lasts, and the marks" {
   )
 }
 
+test "w turns to the help's second page, which explains each watcher" {
+  expect screen_after("?").contains("Press w for the grown-ups who watch, or any other key")
+  page = screen_after("?w").words().list().join(" ")
+  expect page.contains(
+    each(
+      "Gran counts the beats. She notices a stop whose stretch of music is exactly as long as each",
+      "each of the two before it. The first stretch counts from beat 0.",
+      "Uncle watches the parcel. He notices a stop on a beat when it didn't change hands, because",
+      "a child clung or gloated. A stop on the beat when it reaches that child is fine.",
+      "Auntie watches the seats. She notices a stop when it and the two before it went, in order,",
+      "to three children who sit in a row, either way round the circle. A row may run past the top",
+      "They remember every earlier stop, even a suspicious one or a second treat.",
+    )
+  )
+}
+
+test "any key closes the help's second page, and w does nothing at the party" {
+  expect screen_after(">>" + each("?w ", "?w>", "?w?", "?ww", "w")) == screen_after(">>")
+}
+
 test "q quits, even from the help page or a small window" {
   var app = App.new(1, 1), session = ui.Session.new(each((80, 24), (79, 24)))
-  for keys in [each("", "?"), "q"] {
+  for keys in [each("", "?", "?w"), "q"] {
     expect not session.has_quit()
     session.send_keys(keys)
     _ = session.render((edit provider) => with ui.View = edit provider { show(edit app) })
