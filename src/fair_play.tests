@@ -2,8 +2,10 @@
 // be able to foresee everything that the game then shows.
 import extra/term_ui as ui
 import ./app { App }
-import ./puzzle { Level, Seed }
-import ./reading { HelpEntry, ReadCard, ReadParcel }
+import ./game { Game }
+import ./puzzle { Level, Seed, puzzle_of }
+import ./reading { HelpEntry, ReadCard, ReadParcel, ReadWatcher }
+import ./samples { first_party }
 import ./view
 
 fn press(edit app: App, keys: Str) -> Text {
@@ -13,13 +15,25 @@ fn press(edit app: App, keys: Str) -> Text {
 }
 
 // What she learns before the music starts.
-data Briefing { cards: List<ReadCard>, help: List<HelpEntry>, shortest: Int, longest: Int }
+data Briefing {
+  cards: List<ReadCard>,
+  watchers: List<ReadWatcher>,
+  help: List<HelpEntry>,
+  shortest: Int,
+  longest: Int,
+}
 
 fn read_briefing(edit app: App) -> Briefing {
   help = reading.read_help(press(edit app, "?"))
   screen = press(edit app, "?")
   (shortest, longest) = reading.read_permitted(screen)
-  Briefing { cards: reading.read_cards(screen), help, shortest, longest }
+  Briefing {
+    cards: reading.read_cards(screen),
+    watchers: reading.read_watchers(screen),
+    help,
+    shortest,
+    longest,
+  }
 }
 
 // The sentences that she understands. Only the help page tells her which goes with which habit.
@@ -106,9 +120,46 @@ fn Player.is_permitted(self, length: Int) -> Bool {
   @briefing.shortest <= length <= @briefing.longest
 }
 
+// The rules that she understands. Only a watcher's card tells her which is theirs.
+table Sign  | rule: Str | reason: Str {
+  rhythm    | "music exactly as long as each of the two stretches before it" | "3 equal stretches"
+  stillness | "a stop on a beat when the parcel didn't move (clung or gloated)" | "it wasn't passed"
+  row       | "3 stops running that go along 3 seats in a row, either way round" | "3 seats in a row"
+}
+
+fn sign_for(watcher: ReadWatcher) -> Sign {
+  Sign.all.first_where(sign => sign.rule == watcher.rule)
+    else panic("she doesn't understand {watcher.rule}")
+}
+
+fn Player.notices(self, watcher: ReadWatcher, beat: Int) -> Bool {
+  if not @stops.has(beat) { return false }
+
+  so_far = @stops.filter(stop => stop <= beat)
+  latest = so_far.last_items(3)
+  match sign_for(watcher) {
+    :rhythm => latest.size == 3 and latest.all(stop => @music_length(stop) == @music_length(beat))
+    :stillness => @foresee(beat).holder == @foresee(beat - 1).holder
+    :row => {
+      seats = latest.map(stop => @foresee(stop).holder)
+      [1, -1].any(
+        way => seats == List.filled_by(3, i => (seats[0] + i * way).floor_mod(@briefing.cards.size))
+      )
+    }
+  }
+}
+
+fn Player.who_notices(self, beat: Int) -> List<Text> {
+  @briefing.watchers.filter(watcher => @notices(watcher, beat)).map(watcher => watcher.name)
+}
+
+fn Player.is_suspicious(self, stop: Int) -> Bool {
+  not @is_permitted(@music_length(stop)) or not @who_notices(stop).is_empty()
+}
+
 fn Player.has_won(self) -> Bool {
   Set.of(@foresee(@playhead).winners).size == @briefing.cards.size
-    and @stops.all(stop => @is_permitted(@music_length(stop)))
+    and not @stops.any(stop => @is_suspicious(stop))
 }
 
 fn Player.check_circle(self, screen: Str) {
@@ -137,10 +188,17 @@ fn Player.check_circle(self, screen: Str) {
   expect reading.read_trail(screen, cards) == if has_trail { some(giver) } else { none }
 }
 
+fn Player.check_watchers(self, screen: Str) {
+  expect reading.read_watchers(screen) == @briefing.watchers.map(watcher => ReadWatcher {
+    ..watcher,
+    has_noticed: @notices(watcher, @playhead),
+  })
+}
+
 fn Player.music_mark(self, beat: Int, then: Foresight) -> Text {
   if beat == 0 { return "├" }
   if not @stops.has(beat) { return "♪" }
-  if not @is_permitted(@music_length(beat)) { return "!" }
+  if @is_suspicious(beat) { return "!" }
   if @foresee(beat - 1).winners.has(then.holder) { "×" } else { "★" }
 }
 
@@ -190,15 +248,35 @@ fn Player.tell_pass(self) -> Text {
   }
 }
 
+// This is empty unless a watcher notices this beat's stop, or has spoiled a plan that ends here.
+fn Player.tell_watchers(self) -> Text {
+  is_over = @foresee(@playhead).winners.size == @briefing.cards.size
+  told = @briefing.watchers
+    .filter_map(watcher => {
+      if @notices(watcher, @playhead) {
+        return some("{watcher.name} noticed {sign_for(watcher).reason}.")
+      }
+
+      index = try @stops.find_where(stop => is_over and @notices(watcher, stop))
+      some("{watcher.name} noticed stop {index + 1}.")
+    })
+    .join(" ")
+  if is_over and not told.is_empty() { "Plan spoiled! {told}" } else { told }
+}
+
 // The part of the remark that gives the verdict, and names the stop or the child that it's about.
 fn Player.verdict(self) -> Text {
   if @has_won() { return "Every child has a treat" }
+  if not @tell_watchers().is_empty() { return @tell_watchers() }
 
   for index, stop in @stops.filter(stop => stop <= @playhead) {
     length = @music_length(stop)
     suspicion = "Stop {index + 1} looked suspicious"
     if length < @briefing.shortest { return "{suspicion}: it came after only {length} beat" }
     if length > @briefing.longest { return "{suspicion}: it took all of {length} beats" }
+
+    noticers = @who_notices(stop)
+    if not noticers.is_empty() { return "{suspicion} to {noticers.join(" and ")}." }
 
     winner = @foresee(stop).holder
     if @foresee(stop - 1).winners.has(winner) {
@@ -234,6 +312,7 @@ fn Player.check_commentary(self, screen: Str, refusal: Str?) {
 
 fn Player.check(self, screen: Str, refusal: Str? = none) {
   @check_circle(screen)
+  @check_watchers(screen)
   @check_timeline(screen)
   @check_commentary(screen, refusal)
 }
@@ -331,6 +410,12 @@ test "she foresees every screen as she rewinds and adjusts a plan" (
   played = lengths.first_items(app.game.puzzle.party.headcount()).map(length => Int(length))
   var player = play(edit app, played)
   for action in actions.first_items(40) { player.act(edit app, action) }
+}
+
+// Watchers notice the most at a small party.
+test "the watchers' cards foretell which stops they notice" (lengths: [Length; 4]) {
+  var app = App { level: 1, seed: 1, game: Game.new(puzzle_of(first_party([:gran, :auntie]))) }
+  _ = play(edit app, lengths.map(length => Int(length)))
 }
 
 // This party's 40 beats don't all fit on the timeline, and random plans seldom get that far.
