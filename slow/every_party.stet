@@ -1,4 +1,5 @@
-// Generates every party that the game can offer, which shows that the search always ends.
+// Generates every party that the game can offer, which shows that the search always ends, and
+// within a second.
 import /src/puzzle { Puzzle, last_level, last_seed }
 
 fn main() {
@@ -13,5 +14,6 @@ fn main() {
     Console.print(
       "level {level}: all {last_seed} parties were made, and the slowest took {slowest}"
     )
+    if slowest >= 1s { panic("a party took too long to appear") }
   }
 }

@@ -420,7 +420,7 @@ test "the watchers' cards foretell which stops they notice" (lengths: [Length; 4
 
 // This party's 40 beats don't all fit on the timeline, and random plans seldom get that far.
 test "she foresees each action at both ends of the longest song" {
-  var app = App.new(6, 1)
+  var app = App.new(6, 2)
   var player = play(edit app, [1, 6, 25, 5, 3])
   for _ in 0..each(0, 1, 4, 5) { player.act(edit app, :jump_back) }
   player.act(edit app, each(Action.all))

@@ -49,3 +49,7 @@ pub fn Party.across_from(self, seat: Seat) -> Seat { (seat + @headcount() / 2) %
 pub fn Party.seat_after(self, seat: Seat) -> Seat {
   if seat + 1 < @headcount() { seat + 1 } else { 0 }
 }
+
+pub fn Party.without(self, watcher: Watcher) -> Party {
+  Party { ..self, watchers: @watchers.filter(other => other != watcher) }
+}

@@ -1,10 +1,11 @@
 // Makes up parties that can be won, and that take some thought.
 import random { Rng }
-import ./party { Card, Habit, Headcount, Party, PermittedLength }
+import ./party { Card, Habit, Headcount, Party, PermittedLength, Watcher }
 import ./plan { Plan }
 import ./playback
 import ./scene { behaves_differently_after_a_win }
 import ./solver
+import ./watching { would_anyone_notice }
 
 pub type Level = Int where 1 <= it <= 6
 pub const last_level: Level = 6
@@ -21,6 +22,7 @@ data Recipe {
   headcount: Headcount,
   // The children can have this many of `habits_by_difficulty`.
   habit_count: Size,
+  watcher_count: Size,
   max_solutions: Size,
   min_dead_ends: Size,
 }
@@ -36,22 +38,23 @@ const habits_by_difficulty: List<Habit> = [
 ]
 
 table recipe(level: Level) -> Recipe {
-  1 => Recipe { headcount: 4, habit_count: 4, max_solutions: 4, min_dead_ends: 2 }
-  2 => Recipe { headcount: 5, habit_count: 5, max_solutions: 3, min_dead_ends: 5 }
-  3 => Recipe { headcount: 6, habit_count: 6, max_solutions: 3, min_dead_ends: 10 }
-  4 => Recipe { headcount: 6, habit_count: 7, max_solutions: 2, min_dead_ends: 15 }
-  5 => Recipe { headcount: 7, habit_count: 7, max_solutions: 2, min_dead_ends: 25 }
-  6 => Recipe { headcount: 8, habit_count: 7, max_solutions: 1, min_dead_ends: 40 }
+  1 => Recipe { headcount: 4, habit_count: 4, watcher_count: 0, max_solutions: 4, min_dead_ends: 2 }
+  2 => Recipe { headcount: 5, habit_count: 5, watcher_count: 1, max_solutions: 3, min_dead_ends: 5 }
+  3 => Recipe { headcount: 6, habit_count: 6, watcher_count: 1, max_solutions: 3, min_dead_ends: 10 }
+  4 => Recipe { headcount: 6, habit_count: 7, watcher_count: 1, max_solutions: 2, min_dead_ends: 15 }
+  5 => Recipe { headcount: 7, habit_count: 7, watcher_count: 2, max_solutions: 2, min_dead_ends: 25 }
+  6 => Recipe { headcount: 8, habit_count: 7, watcher_count: 2, max_solutions: 1, min_dead_ends: 40 }
 }
 
-// Each level has more children or more habits, allows no more solutions, and asks for more dead
-// ends.
+// Each level has more children or more habits, has no fewer watchers, allows no more solutions, and
+// asks for more dead ends.
 claim every level in 2..=last_level {
   easier = recipe(level - 1)
   harder = recipe(level)
   harder.headcount >= easier.headcount
     and harder.habit_count >= easier.habit_count
     and harder.headcount + harder.habit_count > easier.headcount + easier.habit_count
+    and harder.watcher_count >= easier.watcher_count
     and harder.max_solutions <= easier.max_solutions
     and harder.min_dead_ends > easier.min_dead_ends
 }
@@ -71,31 +74,50 @@ const names_by_seat = [
 // The same level and seed always give the same puzzle.
 pub fn Puzzle.generate(level: Level, seed: Seed) -> Puzzle {
   claim result.party.cards.size == recipe(level).headcount
+  claim result.party.watchers.size == recipe(level).watcher_count
   claim solver.survey(result.party).solutions.size <= recipe(level).max_solutions
   claim solver.survey(result.party).dead_ends >= recipe(level).min_dead_ends
   claim every plan: Plan {
     if playback.wins(result.party, plan) { lets_a_chance_go_by(result.party, plan) }
   }
 
+  // No watcher is decoration.
+  claim every watcher in result.party.watchers {
+    any plan: Plan {
+      playback.wins(result.party.without(watcher), plan) and not playback.wins(result.party, plan)
+    }
+  }
+
   wanted = recipe(level)
   var rng = random.stream(seed, level)
+
+  // These are drawn once, or the watchers who are easiest to suit would turn up the most.
+  watchers = draw_watchers(wanted.watcher_count, edit rng)
   loop {
-    party = draw_party(wanted, edit rng)
+    party = draw_party(wanted, watchers, edit rng)
     if has_lookalike_habits(party) { continue }
 
     found = solver.survey(party)
     solution = found.solutions.first() else continue
     if found.solutions.size > wanted.max_solutions { continue }
     if found.dead_ends < wanted.min_dead_ends or is_obvious(party, found.solutions) { continue }
+    if not party.watchers.all(watcher => rules_out_a_win(watcher, party)) { continue }
 
     if not playback.wins(party, solution) { panic("the solver's plan doesn't win") }
     return Puzzle { party, solution }
   }
 }
 
+// With no watchers this draws no numbers, so that level 1's parties stay as players know them.
+fn draw_watchers(count: Size, edit rng: Rng) -> List<Watcher> {
+  var watchers = List<Watcher>()
+  while watchers.size < count { watchers.push_unique(pick(Watcher.all, edit rng)) }
+  watchers
+}
+
 // Every party has a child who clings and another who throws.
-fn draw_party(wanted: Recipe, edit rng: Rng) -> Party {
-  claim result.cards.size == wanted.headcount
+fn draw_party(wanted: Recipe, watchers: [Watcher], edit rng: Rng) -> Party {
+  claim result.cards.size == wanted.headcount and result.watchers == watchers
 
   habits = habits_by_difficulty[..wanted.habit_count]
   var usual_habits: List<Habit> = [:clings, :throws]
@@ -113,7 +135,7 @@ fn draw_party(wanted: Recipe, edit rng: Rng) -> Party {
   }
 
   shortest = PermittedLength(rng.between(2, 3))
-  Party { cards, shortest, longest: shortest + 2 }
+  Party { cards, shortest, longest: shortest + 2, watchers: copy watchers }
 }
 
 fn pick<T: Copy>(choices: [T], edit rng: Rng) -> T { choices[rng.below(choices.size)] }
@@ -129,18 +151,25 @@ fn has_lookalike_habits(party: Party) -> Bool {
     )
 }
 
-// Whether the music plays on past a beat when it could have stopped on a child who has no treat.
+// Whether some plan loses only because of this watcher.
+fn rules_out_a_win(watcher: Watcher, party: Party) -> Bool {
+  solver.survey(party.without(watcher)).solutions.any(plan => not playback.wins(party, plan))
+}
+
+// Whether the music plays on past a beat when it could have stopped, unnoticed, on a child who has
+// no treat.
 spec fn lets_a_chance_go_by(party: Party, plan: Plan) -> Bool {
   shown = playback.scenes(party, plan, plan.end())
   any index in 0..plan.stops.size {
     start = if index == 0 { 0 } else { plan.stops[index - 1] }
     any beat in start + party.shortest..plan.stops[index] {
       not shown[beat].winners.has(shown[beat].holder)
+        and not would_anyone_notice(party, plan.stops[..index], beat, shown[beat])
     }
   }
 }
 
-// Whether she'd win just by stopping as soon as she may on any child who has no treat.
+// Whether she'd win just by stopping as soon as she may, unnoticed, on any child who has no treat.
 fn is_obvious(party: Party, solutions: [Plan]) -> Bool {
   solutions.any(solution => takes_every_chance(party, solution))
 }
@@ -151,7 +180,8 @@ fn takes_every_chance(party: Party, plan: Plan) -> Bool {
   shown = playback.scenes(party, plan, plan.end())
   for index, stop in plan.stops {
     for beat in plan.music_start(index) + party.shortest..stop {
-      if not shown[beat].has_treat(shown[beat].holder) { return false }
+      if shown[beat].has_treat(shown[beat].holder) { continue }
+      if not would_anyone_notice(party, plan.stops[..index], beat, shown[beat]) { return false }
     }
   }
 

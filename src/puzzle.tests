@@ -1,4 +1,5 @@
-import ./samples { plan_of, small_party }
+import ./plan { Beat }
+import ./samples { first_party, plan_of, small_party }
 import ./scene { Scene }
 
 // Lets other tests play a party that was made by hand.
@@ -7,14 +8,19 @@ pub fn puzzle_of(party: Party) -> Puzzle {
   Puzzle { party, solution }
 }
 
-// Stops the music at the first chance on each child who has no treat, without asking the solver.
+// Stops the music at the first unnoticed chance on each child who has no treat, without asking the
+// solver.
 fn first_chances_win(party: Party) -> Bool {
   var planned = Plan.new()
   for _ in party.cards {
     shown = playback.scenes(party, planned, 72)
     beat = List
         .filled_by(party.longest - party.shortest + 1, i => planned.end() + party.shortest + i)
-        .first_where(beat => not shown[beat].winners.has(shown[beat].holder))
+        .filter(beat => not shown[beat].winners.has(shown[beat].holder))
+        .first_where(
+          beat => playback.who_notices(party, plan_of(planned.stops + [Beat(beat)]), beat)
+            .is_empty()
+        )
       else return false
     planned.add(beat)
   }
@@ -38,6 +44,10 @@ fn habits_at(party: Party) -> Set<Habit> {
   Set.of(party.cards.flat_map(card => [card.usual, card.after_win]))
 }
 
+fn spoilers(party: Party, plan: Plan) -> Set<Watcher> {
+  Set.of(plan.stops.flat_map(stop => playback.who_notices(party, plan, stop)))
+}
+
 // The numbers are written out from NOTES.md, so that a slip in `recipe` can't change them too.
 fn check_promises(level: Level, party: Party) {
   cards = party.cards
@@ -50,6 +60,12 @@ fn check_promises(level: Level, party: Party) {
   expect 1 <= found.solutions.size <= [4, 3, 3, 2, 2, 1][level - 1]
   expect found.dead_ends >= [2, 5, 10, 15, 25, 40][level - 1]
   expect not first_chances_win(party)
+
+  expect Set.of(party.watchers).size == [0, 1, 1, 1, 2, 2][level - 1]
+  unwatched_wins = solver.survey(Party { ..party, watchers: [] }).solutions
+  for watcher in party.watchers {
+    expect unwatched_wins.any(plan => spoilers(party, plan) == Set.of([watcher]))
+  }
 }
 
 test "a party is as its level describes" (level: Level, seed: Seed) {
@@ -57,16 +73,41 @@ test "a party is as its level describes" (level: Level, seed: Seed) {
 }
 
 // If a level let the wrong parties through, most of its parties might still be right by chance.
-test "a level's first parties are all as it describes, and have all of its habits" {
+test "a level's first parties are all as it describes, and have all of its habits and watchers" {
   level = Level(each(1..=6))
-  var habits = Set<Habit>()
+  var habits = Set<Habit>(), watchers = Set<Watcher>()
   for seed in 1..=30 {
     made = Puzzle.generate(level, seed)
     check_promises(level, made.party)
     habits.add_all(habits_at(made.party))
+    watchers.extend(made.party.watchers)
   }
 
   expect habits == habits_up_to(level)
+  expect watchers.size == if level == 1 { 0 } else { 3 }
+}
+
+expect Puzzle.generate(1, 1).party == first_party([])
+
+// The checksum was taken before there were watchers.
+test "level 1's parties stay as they were" {
+  var checksum = 0
+  for seed in 1..=300 {
+    drawn = Puzzle.generate(1, seed).party
+    cards = drawn.cards.map(card => "{card.name} {card.usual} {card.after_win}").join(" ")
+    for byte in "{cards} {drawn.shortest} {drawn.longest}".bytes {
+      checksum = (checksum * 31 + byte) % 1_000_000_007
+    }
+  }
+
+  expect checksum == 177_621_862
+}
+
+test "a watcher matters only if some plan loses to them alone" {
+  expect rules_out_a_win(each(:gran, :auntie), first_party([:gran, :auntie]))
+
+  // Uncle notices every plan that Gran does.
+  expect not rules_out_a_win(:gran, first_party([:gran, :uncle]))
 }
 
 test "a party can be had again by its number" (level: Level, seed: Seed) {
@@ -78,10 +119,16 @@ test "a plan is obvious if it never lets a chance go by" {
   expect not is_obvious(small_party(), [plan_of([3])])
 }
 
+test "a chance that would be noticed doesn't count as one" {
+  // The music could stop on beat 2, while Cai clings.
+  expect not is_obvious(first_party([]), [plan_of([3])])
+  expect is_obvious(first_party([:uncle]), [plan_of([3])])
+}
+
 expect first_chances_win(small_party())
 
 test "in circles of four and five, each child sends the parcel somewhere new after a win" {
-  (level, seed) = each((1, 2), (2, 46))
+  (level, seed) = each((1, 2), (2, 8))
   drawn = Puzzle.generate(Level(level), Seed(seed)).party
   for seat in 0..drawn.headcount() {
     usual = Scene { holder: seat }

@@ -159,8 +159,8 @@ test "a first treat is green, and each kind of mistake is red" {
 }
 
 test "each child has a colour of their own, on their card and on the timeline" {
-  var app = App.new(6, 1), seen = List<Color>()
-  rows = runs_after(edit app, ">>>>> >>> >>>> >>>> >>>>> >>>>> >>>>> >>>>> ")
+  var app = App.new(6, 2), seen = List<Color>()
+  rows = runs_after(edit app, ">>> >>> >>>>> >>>>> >>>> >>>>> >>>>> >>>>> ")
 
   // The whole party doesn't fit on the timeline at once.
   initials = rows[18..19] + runs_after(edit app, "r")[18..19]
@@ -191,7 +191,7 @@ test "Home rewinds, and = is + without the shift key" {
 }
 
 test "a long timeline scrolls to keep the playhead in sight" {
-  var app = App.new(6, 1)
+  var app = App.new(6, 2)
   expect press(edit app, "").contains("›")
   for _ in 0..40 { expect press(edit app, ">").contains("▲") }
   expect app.game.playhead == 40 and press(edit app, "").contains("‹")
@@ -390,6 +390,28 @@ test "no keys break the screen, or cut a sentence short" (
 }
 
 test "the parcel doesn't cover the corner of the fourth of eight cards" {
-  var app = App.new(6, 7)
-  expect press(edit app, "> > >").contains("┏━ Dev (*o*)")
+  var app = App.new(6, 1)
+  expect press(edit app, ">>").contains("┏━ Dina (*o*)")
+}
+
+fn check_ten_cards_are_whole(screen: Str) {
+  expect Set.of(reading.read_watchers(screen).map(watcher => watcher.name)).size == 2
+  expect reading.read_cards(screen).size == 8 and screen.count("won: ") == 8
+  expect screen.count("╰{"─".repeat(22)}╯") == 7 and screen.count("┗{"━".repeat(22)}┛") == 1
+  expect screen.count("│") == 28 and screen.count("┃") == 4
+  expect screen.count("─╮") == 7 and screen.count("━┓") == 1
+}
+
+test "following the hints wins the first party of level 6, with every card whole on every beat" {
+  var app = App.new(6, 1)
+  for _ in 0..8 {
+    (_, hint) = reading.read_commentary(press(edit app, "h"))
+    beat = hint.trim_suffix(".").cut_last(' ').1?.to_int() else panic("{hint} names no beat")
+    for _ in app.game.playhead..beat { check_ten_cards_are_whole(press(edit app, ">")) }
+    check_ten_cards_are_whole(press(edit app, " "))
+  }
+
+  screen = press(edit app, "")
+  expect screen.contains("HOORAY!") and timeline_rows(screen)[1].count("★") == 8
+  expect not timeline_rows(screen)[1].contains("!")
 }

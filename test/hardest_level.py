@@ -1,5 +1,5 @@
 #!/usr/bin/env python3
-"""Wins a party of eight in the built program, on a real pseudo-terminal."""
+"""Wins a party of eight, with two watchers, in the built program, on a real pseudo-terminal."""
 import fcntl
 import os
 import select
@@ -8,7 +8,7 @@ import subprocess
 import termios
 
 RIGHT = b"\x1b[C"
-MUSIC_LENGTHS = [5, 3, 4, 4, 5, 5, 5, 5]
+MUSIC_LENGTHS = [3, 3, 4, 2, 3, 4, 2, 2]
 
 terminal, program_end = os.openpty()
 fcntl.ioctl(terminal, termios.TIOCSWINSZ, struct.pack("HHHH", 24, 80, 0, 0))
