@@ -51,5 +51,10 @@ pub fn Party.seat_after(self, seat: Seat) -> Seat {
 }
 
 pub fn Party.without(self, watcher: Watcher) -> Party {
+  claim result.cards == @cards and result.shortest == @shortest and result.longest == @longest
+  claim every other: Watcher {
+    result.watchers.has(other) == (@watchers.has(other) and other != watcher)
+  }
+
   Party { ..self, watchers: @watchers.filter(other => other != watcher) }
 }

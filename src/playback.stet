@@ -1,6 +1,8 @@
 // What happens when a plan is tried at a party, and whether it wins.
 //
 // Every scene is worked out afresh from the party and the plan, so rewinding has nothing to undo.
+part watcher_proofs
+
 import ./party { Party, Seat, Watcher }
 import ./plan { Beat, Plan }
 import ./scene { Scene }
@@ -66,6 +68,13 @@ pub fn notices(watcher: Watcher, party: Party, plan: Plan, index: Size) -> Bool 
 
 // Those who notice a stop on this beat, which is nobody if the music plays on.
 pub fn who_notices(party: Party, plan: Plan, beat: Beat) -> List<Watcher> {
+  claim every watcher: Watcher {
+    result.has(watcher)
+      == (party.watchers.has(watcher) and any i in 0..plan.stops.size {
+        plan.stops[i] == beat and notices(watcher, party, plan, i)
+      })
+  }
+
   index = plan.stops.find(beat) else return []
   party.watchers.filter(watcher => notices(watcher, party, plan, index))
 }

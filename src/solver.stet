@@ -67,10 +67,13 @@ fn explore(party: Party, so_far: Plan, start: Scene, edit found: Survey) {
     scene = scene.after_beat(party)
     prove every plan: Plan {
       if leads_to_win(party, so_far, plan) and plan.stops[so_far.stops.size] == beat {
-        length >= party.shortest and not scene.has_treat(scene.holder)
+        length >= party.shortest
+          and not scene.has_treat(scene.holder)
+          and not would_anyone_notice(party, so_far.stops, beat, scene)
       }
     } by {
       a_win_never_stops_on_a_winner(party, so_far, plan)
+      watchers_are_foreseen(party, so_far, plan)
     }
 
     if length < party.shortest or scene.has_treat(scene.holder) { continue }
@@ -83,6 +86,8 @@ fn explore(party: Party, so_far: Plan, start: Scene, edit found: Survey) {
     longer.add(so_far.end() + length)
     prove longer.stops == so_far.stops + [Beat(beat)]
     proof one_stop_later(party, so_far, longer)
+    proof watchers_are_foreseen(party, so_far, longer)
+    proof earlier_stops_stay_unnoticed(party, so_far, longer)
     explore(party, longer, (copy scene).after_stop(), edit found)
   }
 

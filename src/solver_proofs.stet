@@ -8,6 +8,9 @@ spec fn leads_to_win(party: Party, so_far: Plan, plan: Plan) -> Bool {
 // No stop so far was suspicious, and each went to a different child.
 spec fn looks_right(party: Party, plan: Plan, scene: Scene) -> Bool {
   (every i in 0..plan.stops.size { party.shortest <= plan.music_length(i) <= party.longest })
+    and (every i in 0..plan.stops.size {
+      every watcher in party.watchers { not playback.notices(watcher, party, plan, i) }
+    })
     and (every seat in scene.winners { seat < party.cards.size })
     and scene.winners.all_distinct(seat => Int(seat))
 }
@@ -59,4 +62,29 @@ proof fn a_win_never_stops_on_a_winner(party: Party, so_far: Plan, plan: Plan) {
   prove scene.holder < party.cards.size
   prove scene_at(party, plan, plan.end()).treats(scene.holder) == 1
   prove scene_at(party, plan, beat).treats(scene.holder) == scene.treats(scene.holder) + 1
+}
+
+// The solver asks about a stop before it's made, and gets the answer that playing it would.
+proof fn watchers_are_foreseen(party: Party, so_far: Plan, longer: Plan) {
+  require so_far.stops.size < longer.stops.size and so_far.stops.is_prefix_of(longer.stops)
+
+  spec index = so_far.stops.size
+  spec beat = longer.stops[index]
+  claim would_anyone_notice(party, so_far.stops, beat, scene_at(party, so_far, beat))
+    == any watcher in party.watchers { playback.notices(watcher, party, longer, index) }
+
+  playback.the_past_never_changes(party, so_far, longer, beat - 1, beat - 1, beat - 1)
+  one_beat_later(party, so_far, beat)
+}
+
+proof fn earlier_stops_stay_unnoticed(party: Party, so_far: Plan, longer: Plan) {
+  require so_far.stops.is_prefix_of(longer.stops)
+
+  claim every i in 0..so_far.stops.size {
+    every watcher in party.watchers {
+      playback.notices(watcher, party, so_far, i) == playback.notices(watcher, party, longer, i)
+    }
+  } by {
+    playback.watchers_judge_only_the_past(watcher, party, so_far, longer, i)
+  }
 }
