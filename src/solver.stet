@@ -73,6 +73,8 @@ fn explore(party: Party, so_far: Plan, start: Scene, edit found: Survey) {
       }
     } by {
       a_win_never_stops_on_a_winner(party, so_far, plan)
+
+      // A stop that the search skips as noticed would be noticed in the finished plan too.
       watchers_are_foreseen(party, so_far, plan)
     }
 
