@@ -43,6 +43,7 @@ test "no card is hidden by another, or by the parcel" (level: Level, seed: Seed,
   var app = App.new(level, seed)
   screen = press(edit app, ">".repeat(beats % 16))
   cards = app.game.puzzle.party.cards
+  expect reading.read_watchers(screen).size == app.game.puzzle.party.watchers.size
   expect cards.all(card => screen.contains(" {card.name} ("))
   expect screen.count("▸") == cards.size and screen.count("won: ") == cards.size
   expect screen.count("│") == 4 * (cards.size - 1) and screen.count("┃") == 4
@@ -156,6 +157,20 @@ test "a first treat is green, and each kind of mistake is red" {
   expect colors_of(music, "♪") == [:usual, :usual, :usual, :usual, :usual, :usual, :red]
   expect colors_of(rows, "★×") == [:red] and colors_of(rows, "a second treat") == [:red]
   expect colors_of(runs_after(edit app, "rx>>> >> >> >>> "), "Every child has a treat") == [:green]
+}
+
+test "a watcher who has noticed is red" {
+  var app = App { level: 1, seed: 1, game: Game.new(puzzle_of(first_party([:gran]))) }
+  rows = runs_after(edit app, ">>> >>> >>> ")
+  expect colors_of(rows, "NOTICED!") == [:red] and colors_of(rows, "Gran noticed") == [:red]
+  expect colors_of(rows[19..20], "!") == [:red]
+}
+
+test "playing stops for the lengths alone, and goes on past a beat that Gran would notice" {
+  var app = App { level: 1, seed: 1, game: Game.new(puzzle_of(first_party([:gran]))) }
+  _ = press(edit app, ">>> >>> \r")
+  while app.is_playing { app.play_beat() }
+  expect app.game.playhead == 10
 }
 
 test "each child has a colour of their own, on their card and on the timeline" {
