@@ -8,6 +8,21 @@ nobody suspects you.
 Each child's card shows how they pass: one clings, another throws it across. It also shows what
 they do when they've just won, so every stop changes how the children pass.
 
+## The watchers
+From level 2, grown-ups are watching: one at levels 2 to 4, and two at levels 5 and 6. Each has a
+card in a top corner of the screen.
+
+- **Gran** counts the beats. She notices a stop whose stretch of music is exactly as long as each of
+  the two before it. The first stretch counts from beat 0.
+- **Uncle** watches the parcel. He notices a stop on a beat when it didn't change hands, because a
+  child clung or gloated. A stop on the beat when it reaches that child is fine.
+- **Auntie** watches the seats. She notices a stop when it and the two before it went, in order, to
+  three children who sit in a row, either way round the circle. A row may run past the top seat.
+
+They remember every earlier stop, even a suspicious one or a second treat. A stop that they notice
+still takes off its layer, but it's marked `!` and the plan can't win. The ═══ band shows only the
+permitted lengths, so you have to foresee the watchers yourself.
+
 ## Playing
 It needs a UTF-8 terminal of at least 80×24.
 
@@ -26,7 +41,7 @@ It needs a UTF-8 terminal of at least 80×24.
 | Enter | Play or pause |
 | h | Hint |
 | n | New party, a level up if you've won |
-| ? | Explain the habits and the marks |
+| ? | Explain the habits and the marks, and then with w, the watchers |
 | q | Quit |
 
 For a first win, run `tmp/main --party 1` and stop the music on beats 3, 5, 7 and 10.
@@ -34,8 +49,10 @@ For a first win, run `tmp/main --party 1` and stop the music on beats 3, 5, 7 an
 ## What's proved
 - Each stop takes off exactly one layer, which goes to the child holding the parcel, and no other
   beat takes off any. You can't plan more stops than there are layers.
-- A plan wins exactly when it has a stop for each layer, every child has a treat, and every stretch
-  of music is of a permitted length. In a win, no child has two treats.
+- A plan wins exactly when it has a stop for each layer, every child has a treat, every stretch of
+  music is of a permitted length, and no watcher noticed a stop. In a win, no child has two treats.
+- Each watcher notices exactly the stops that are described above. Later stops never change whether
+  one was noticed, and watchers never change how a child passes.
 - On each beat, the parcel goes where the holder's habit sends it.
 - No child's two habits always do the same thing. They may still agree on a given beat, as when a
   child "skips winners" and there's no winner to skip.
@@ -49,9 +66,11 @@ For a first win, run `tmp/main --party 1` and stop the music on beats 3, 5, 7 an
 - The stop that a hint suggests can lead to a win, along with your stops before it. A hint only asks
   you to move a stop if no win begins with your stops as far as that one. It says that your plan
   wins exactly when it does.
-- Any party that you're given can be won, but not by stopping at every first chance. It has its
-  level's number of children, and no more solutions than its level allows. Each level's limits are
-  harder than those of the one below.
+- Any party that you're given can be won under its watchers' eyes, but not by always taking the
+  first chance that nobody would notice. It has its level's number of children and of different
+  watchers, and no more solutions than its level allows. Each level's limits are harder than those
+  of the one below.
+- For each watcher at a party, there's a plan that loses, but would win without that watcher.
 
 The proofs stop at the game's state. None of them is about what's drawn, the words of a hint, or
 which key makes which edit. Nor is the party that `n` picks.
@@ -63,15 +82,18 @@ which key makes which edit. Nor is the party that `n` picks.
 ## What's only tested
 - The screen and the keys. A model player learns the habits and the keys for stepping and editing
   from the help page, and reads the cards in the order that they sit. As she plays, rewinds and
-  adjusts, she has to foresee the parcel, its direction, each card's ▸ and treats, the timeline, the
-  commentary and the win. That is what ties the words on a card to the habit that's proved.
+  adjusts, she has to foresee the parcel, its direction, each card's ▸ and treats, which watchers
+  notice, the timeline, the commentary and the win. That is what ties the words on a card to the
+  habit or the watcher's rule that's proved.
 - That nothing changes while the window is too small, whatever keys are pressed.
 - The words of a hint, playing by itself, and going on to a new party, mostly by examples.
+- The help's page about the watchers, by examples.
 - The colours of the children, of treats and of mistakes, by examples. Nothing checks the others.
 - Each level's numbers and habits, the permitted lengths of music, and that every party has a child
   who clings and another who throws. The first 30 parties of each level, and some random ones, are
-  checked against NOTES.md.
+  checked against NOTES.md, and all three watchers have to turn up among the 30.
+- That level 1's parties are the same as before there were watchers, by a checksum of the first 300.
 - The count of dead ends. A party is proved to reach its level's minimum by the solver's count, but
   that count is only compared with a plain one.
-- That a party is always found. slow/every_party.stet makes all 59,994 of them in about two
-  minutes, and the slowest takes a fraction of a second.
+- That a party is always found, within a second. slow/every_party.stet makes all 59,994 of them in
+  about four minutes, and the slowest takes about a fifth of a second.
