@@ -1,11 +1,13 @@
 # Notes
 
 ## Open questions about the spec
-- **Does a watcher's card go on showing a stop that they noticed?** Taken to be no. It shows only on
-  that stop's beat, so stepping back from any noticed stop shows them calm. The timeline keeps the
-  `!`, and the commentary keeps naming the first mistake.
-- **Has a watcher "spoiled the plan" if it would have lost anyway?** Taken to be yes. At the last
-  layer the commentary names each watcher who noticed a stop, in place of any other mistake.
+- **What if `--music` leaves a party with no win?** The ticket doesn't say, and it's common: 2-3
+  does so to half of level 1's parties. Rule 4 is taken to outrank the ticket, so such a party is
+  never given. It's refused if `--party` names it, and otherwise skipped.
+- **What if `--music` leaves a watcher with no plan to rule out,** as 2-3 does to Gran at level 2,
+  party 2? The ticket waives a level's limits but not rule 4, so that party is refused or skipped
+  too, although it can be won. If that half of rule 4 is only meant for a party's own lengths, more
+  parties could be offered.
 
 ## Rules that must always hold
 1. Each time I stop the music, exactly one layer comes off, and it goes to the child who is holding
@@ -20,6 +22,9 @@
 7. A child who has just won has a different habit, and not the same one under another name.
 8. A watcher notices exactly what their card says, judging only by the party up to that stop.
 9. Watchers never change how a child passes.
+10. The lengths in the title are the ones by which my stops are judged and my hints are given.
+11. Choosing the music never changes how a child passes, or what a watcher notices.
+12. Without `--music`, every party is exactly as it was before there was a choice.
 
 ## Other rules
 - The parcel starts with the child at the top, going clockwise. On each beat the child acts first,
@@ -32,7 +37,13 @@
 - A child who was clinging or gloating starts counting afresh after a stop.
 - Every party has a child who clings and another who throws.
 - In a circle of four or five, no card has both "throws" and "skips a child".
-- Music may last 2 to 4 beats or 3 to 5, depending on the party.
+- Music may last 2 to 4 beats or 3 to 5, depending on the party, unless `--music` chooses other
+  lengths, from 1 to 6. The choice lasts for the run, and changes nothing else about a party.
+- A party suits the chosen music if rule 4 still holds of it. `--party` with one that doesn't is
+  refused, with the reason and exit status 2. A random start, and `n`, go on to the next number that
+  does, and from 9999 to 1. `n` says when it has skipped any.
+- Music of just one length, such as 3-3, allows just one plan, so no party with a watcher suits it.
+  It's refused from level 2, and after a win at level 1, `n` stays at level 1 and says why.
 - A stop is suspicious if its music was shorter or longer than is permitted, or a watcher noticed it.
 - Gran notices a stop whose stretch of music is exactly as long as each of the two before it. The
   first stretch counts from beat 0.
@@ -45,17 +56,21 @@
   of the three turns up within the first 30 parties of every level from 2.
 - A level and a number always give the same party and watchers, within a second. Different numbers
   may give the same puzzle.
-- No party can be won just by always taking the first chance, on a child who has no treat, that
-  nobody would notice.
+- At its own lengths, no party can be won just by always taking the first chance, on a child who has
+  no treat, that nobody would notice.
 - Higher levels have more children or more habits, allow no more solutions, and ask for more dead
   ends. From level 1 to 6, a party has 4, 5, 6, 6, 7 or 8 children, at most 4, 3, 3, 2, 2 or 1
   solutions, and at least 2, 5, 10, 15, 25 or 40 dead ends. A dead end is an unfinished plan with no
   mistake in it, whose next permitted stop can only go to a child with a treat or be noticed. A
-  noticed stop is a mistake.
+  noticed stop is a mistake. Solutions and dead ends are counted at a party's own lengths.
+- A hint comes within a second, whatever the music.
 - "Sends it back" comes in at level 2, "gloats" at level 3, and "skips winners" at level 4.
 - A suspicious stop or a second treat is allowed and marked, so that she can see what follows. A
   stop that's both is marked `!`.
 - At a noticed stop, the commentary says who noticed and why, even after an earlier mistake.
+- A watcher's card shows a stop that they noticed only on that stop's beat.
+- At the last layer, the commentary names each watcher who noticed a stop as having spoiled the
+  plan, in place of any other mistake, even if it would have lost anyway.
 - The ═══ band and the pause in playing follow the lengths alone. Nothing warns of a watcher before
   the stop is made.
 - The timeline ends at the last layer, or else when every layer could have had its longest music.
