@@ -1,4 +1,5 @@
 // Who is at the party, the habits on their cards, who is watching, and how long the music may play.
+import ./music { Music }
 
 // Seats are numbered clockwise, and the parcel starts at seat 0.
 pub type Seat = Int where 0 <= it < 8
@@ -57,4 +58,11 @@ pub fn Party.without(self, watcher: Watcher) -> Party {
   }
 
   Party { ..self, watchers: @watchers.filter(other => other != watcher) }
+}
+
+pub fn Party.with_music(self, music: Music) -> Party {
+  claim result.cards == @cards and result.watchers == @watchers
+  claim result.shortest == music.shortest and result.longest == music.longest
+
+  Party { ..self, shortest: music.shortest, longest: music.longest }
 }

@@ -1,5 +1,6 @@
 // Makes up parties that can be won, and that take some thought.
 import random { Rng }
+import ./music { Music }
 import ./party { Card, Habit, Headcount, Party, PermittedLength, Watcher }
 import ./plan { Plan }
 import ./playback
@@ -106,6 +107,22 @@ pub fn Puzzle.generate(level: Level, seed: Seed) -> Puzzle {
     if not playback.wins(party, solution) { panic("the solver's plan doesn't win") }
     return Puzzle { party, solution }
   }
+}
+
+// Why a party isn't offered with the music that was chosen.
+pub type Unsuitable = no_win | idle_watcher(Watcher)
+
+// The same children and watchers, with other lengths of music. That may be easier or harder than
+// their level, but it still has to be winnable, and each watcher still has to matter.
+pub fn Puzzle.with_music(self, music: Music) -> Puzzle {
+  party = @party.with_music(music)
+  solution = solver.survey(party).solutions.first() else fail Unsuitable.no_win
+  if party.watchers.first_where(watcher => not rules_out_a_win(watcher, party)) is some(watcher) {
+    fail Unsuitable.idle_watcher(watcher)
+  }
+
+  if not playback.wins(party, solution) { panic("the solver's plan doesn't win") }
+  Puzzle { party, solution }
 }
 
 // With no watchers this draws no numbers, so that level 1's parties stay as players know them.

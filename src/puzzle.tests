@@ -1,5 +1,5 @@
 import ./plan { Beat }
-import ./samples { first_party, plan_of, small_party }
+import ./samples { first_party, music_of, plan_of, small_party }
 import ./scene { Scene }
 
 // Lets other tests play a party that was made by hand.
@@ -48,6 +48,13 @@ fn spoilers(party: Party, plan: Plan) -> Set<Watcher> {
   Set.of(plan.stops.flat_map(stop => playback.who_notices(party, plan, stop)))
 }
 
+fn each_watcher_spoils_a_plan_alone(party: Party) -> Bool {
+  unwatched_wins = solver.survey(Party { ..party, watchers: [] }).solutions
+  party.watchers.all(
+    watcher => unwatched_wins.any(plan => spoilers(party, plan) == Set.of([watcher]))
+  )
+}
+
 // The numbers are written out from NOTES.md, so that a slip in `recipe` can't change them too.
 fn check_promises(level: Level, party: Party) {
   cards = party.cards
@@ -62,10 +69,7 @@ fn check_promises(level: Level, party: Party) {
   expect not first_chances_win(party)
 
   expect Set.of(party.watchers).size == [0, 1, 1, 1, 2, 2][level - 1]
-  unwatched_wins = solver.survey(Party { ..party, watchers: [] }).solutions
-  for watcher in party.watchers {
-    expect unwatched_wins.any(plan => spoilers(party, plan) == Set.of([watcher]))
-  }
+  expect each_watcher_spoils_a_plan_alone(party)
 }
 
 test "a party is as its level describes" (level: Level, seed: Seed) {
@@ -134,4 +138,32 @@ test "in circles of four and five, each child sends the parcel somewhere new aft
     usual = Scene { holder: seat }
     expect usual.after_stop().after_beat(drawn).holder != usual.after_beat(drawn).holder
   }
+}
+
+test "other music changes only the lengths, and is refused just where it would spoil the party" (
+  level: Level,
+  seed: Seed,
+  music: Music,
+) {
+  made = Puzzle.generate(level, seed)
+  wanted = Party { ..made.party, shortest: music.shortest, longest: music.longest }
+  if solver.survey(wanted).solutions.is_empty() {
+    expect made.with_music(music) fails :no_win
+  } else if each_watcher_spoils_a_plan_alone(wanted) {
+    expect made.with_music(music).party == wanted
+  } else {
+    expect made.with_music(music) fails :idle_watcher(_)
+  }
+}
+
+test "choosing a party's own lengths changes nothing" (level: Level, seed: Seed) {
+  made = Puzzle.generate(level, seed)
+  expect made.with_music(music_of("{made.party.shortest}-{made.party.longest}")) == made
+}
+
+expect Puzzle.generate(1, 1).with_music(music_of("3-3")) fails :no_win
+expect Puzzle.generate(2, 2).with_music(music_of("2-3")) fails :idle_watcher(:gran)
+
+test "other music may make a party obvious" {
+  expect first_chances_win(Puzzle.generate(1, 1).with_music(music_of("1-6")).party)
 }

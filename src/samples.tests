@@ -1,4 +1,5 @@
 // Parties that several modules' tests share.
+import ./music { Music }
 import ./party { Card, Habit, Party, Watcher }
 import ./plan { Beat, Plan }
 
@@ -39,3 +40,5 @@ pub fn plan_of(stops: [Beat]) -> Plan {
 
   planned
 }
+
+pub fn music_of(text: Str) -> Music { Music.read(text) else panic("{text} can't be chosen") }
