@@ -2,6 +2,7 @@
 import ./game { Game, Nudge, Refusal }
 import ./help
 import ./hint
+import ./music { Music }
 import ./plan { Beat }
 import ./playback
 import ./puzzle { Level, Puzzle, Seed, last_level, last_seed }
@@ -10,6 +11,8 @@ pub data App {
   level: Level,
   seed: Seed,
   game: Game,
+  // The lengths that she has chosen for every party of this run.
+  music: Music? = none,
   // An answer to the last command, which is shown until the next.
   notice: Text? = none,
   is_playing: Bool = false,
@@ -32,8 +35,15 @@ pub type Command =
   | new_party
   | help
 
-pub fn App.new(level: Level, seed: Seed) -> App {
-  App { level, seed, game: Game.new(Puzzle.generate(level, seed)) }
+// Fails if the party doesn't suit the music.
+pub fn App.new(level: Level, seed: Seed, music: Music? = none) -> App {
+  App { level, seed, music, game: Game.new(Puzzle.numbered(level, seed, music)) }
+}
+
+// Begins at this party, or the next that suits the music. It's none if the level has no such party.
+pub fn App.at_or_after(level: Level, start: Seed, music: Music?) -> App? {
+  seed = try puzzle.first_suitable(level, start, music)
+  App.new(level, seed, music) catch _ { panic("the party that was found doesn't suit the music") }
 }
 
 // The first beat that a command is meant to affect.
@@ -119,7 +129,8 @@ pub fn App.play_beat(edit self) {
   @is_playing = @has_more_to_play()
 }
 
-// A win leads to the next level. Giving up leads to another party at the same one.
+// A win leads to the next level, if any of its parties suits the music. Giving up leads to
+// another party at the same one.
 fn App.leave_party(edit self) {
   has_won = playback.wins(@game.puzzle.party, @game.plan)
   if not has_won and not @game.plan.stops.is_empty() and not @is_leaving {
@@ -129,5 +140,14 @@ fn App.leave_party(edit self) {
   }
 
   level = if has_won and @level < last_level { @level + 1 } else { @level }
-  self = App.new(level, @seed % last_seed + 1)
+  next = @seed % last_seed + 1
+  if App.at_or_after(level, next, @music) is some(app) {
+    self = app
+    if @seed != next {
+      @notice = "Skipped on to party {@seed}, the next that suits this music."
+    }
+  } else {
+    self = App.at_or_after(@level, next, @music) else panic("even this party doesn't suit")
+    @notice = "No party at level {level} suits this music, so here's another at level {@level}."
+  }
 }

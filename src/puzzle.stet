@@ -125,6 +125,36 @@ pub fn Puzzle.with_music(self, music: Music) -> Puzzle {
   Puzzle { party, solution }
 }
 
+// The party that a level and a number stand for, with the chosen music or else its own.
+pub fn Puzzle.numbered(level: Level, seed: Seed, music: Music?) -> Puzzle {
+  made = Puzzle.generate(level, seed)
+  if music is some(chosen) { made.with_music(chosen) } else { made }
+}
+
+fn suits(level: Level, seed: Seed, music: Music) -> Bool {
+  _ = Puzzle.generate(level, seed).with_music(music) catch _ { return false }
+  true
+}
+
+// The first party that suits the music, counting on from `start` and round past the last number.
+pub fn first_suitable(level: Level, start: Seed, music: Music?) -> Seed? {
+  chosen = music else return start
+
+  // One length allows only one plan, which can't both win and be ruled out by a watcher. Finding
+  // that out party by party would take over a minute at the last level.
+  if chosen.shortest == chosen.longest and recipe(level).watcher_count > 0 { return none }
+
+  for seed in start..last_seed + 1 {
+    if suits(level, seed, chosen) { return seed }
+  }
+
+  for seed in 1..start {
+    if suits(level, seed, chosen) { return seed }
+  }
+
+  none
+}
+
 // With no watchers this draws no numbers, so that level 1's parties stay as players know them.
 fn draw_watchers(count: Size, edit rng: Rng) -> List<Watcher> {
   var watchers = List<Watcher>()

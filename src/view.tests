@@ -4,7 +4,7 @@ import ./game { Game }
 import ./party { Watcher }
 import ./puzzle { Level, Seed, puzzle_of }
 import ./reading
-import ./samples { first_party }
+import ./samples { first_party, music_of }
 
 // In these tests, > and < stand for the right and left arrows.
 fn with_arrows(keys: Str) -> Text { keys.replace(">", "\x1b[C").replace("<", "\x1b[D") }
@@ -429,4 +429,118 @@ test "following the hints wins the first party of level 6, with every card whole
   screen = press(edit app, "")
   expect screen.contains("HOORAY!") and timeline_rows(screen)[1].count("★") == 8
   expect not timeline_rows(screen)[1].contains("!")
+}
+
+// The keys that stop the music on these beats, starting from beat 0.
+fn stops_on(beats: [Int]) -> Text {
+  var keys = "", playhead = 0
+  for beat in beats {
+    keys.add(">".repeat(beat - playhead) + " ")
+    playhead = beat
+  }
+
+  keys
+}
+
+fn screen_with_music(level: Level, music: Str, keys: Str) -> Text {
+  var app = App.new(level, 1, music_of(music))
+  press(edit app, keys)
+}
+
+fn beats_marked(screen: Str, mark: Str) -> List<Int> {
+  reading.read_timeline(screen)
+    .filter(beat => beat.music == mark or beat.guide == mark)
+    .map(beat => beat.number else panic("a {mark} has no number"))
+}
+
+test "chosen music keeps the cards, and sets the title, the band and the timeline's length" {
+  screen = screen_with_music(1, "2-5", "")
+  expect screen.lines()[1..17] == screen_after("").lines()[1..17]
+  expect screen.contains("Stop every 2 to 5 beats") and beats_marked(screen, "═") == [2, 3, 4, 5]
+  expect reading.read_timeline(screen).last()?.number == 20
+}
+
+test "wider music allows more wins" {
+  (music, keys) = each(
+    ("2-5", stops_on([2, 5, 7, 12])),
+    ("2-5", stops_on([3, 5, 7, 10])),
+    ("1-6", stops_on([1, 2, 3, 4])),
+  )
+  expect screen_with_music(1, music, keys).contains("HOORAY!")
+
+  unchosen = screen_after(stops_on([2, 5, 7, 12]))
+  expect not unchosen.contains("HOORAY!") and beats_marked(unchosen, "!") == [12]
+}
+
+test "choosing a party's own lengths changes no screen" (choices: List<u8>) {
+  keys = [">", ">> ", ">>> ", "<", " ", "\x1b[A", "\x1b[B", "r", "-", "+", "x", "h", "\r", "?"]
+  var plain = App.new(1, 1), chosen = App.new(1, 1, music_of("2-4"))
+  script = choices.first_items(30).map(choice => "{keys[choice % keys.size]}")
+  for typed in ["", stops_on([2, 5, 7, 12])] + script {
+    expect press(edit chosen, typed) == press(edit plain, typed)
+  }
+}
+
+test "narrower music decides the marks, the commentary, the hints and the win" {
+  expect screen_with_music(1, "2-3", stops_on([3, 5, 7, 10])).contains("HOORAY!")
+
+  late = stops_on([3, 5, 7, 11])
+  expect beats_marked(screen_with_music(1, "2-3", late), "!") == [11]
+  expect screen_with_music(1, "2-3", late).contains("Stop 4 looked suspicious: it took all of 4")
+  expect screen_with_music(1, "2-3", "{late}h")
+    .contains("Hint: stop 4 can't lead to a win. Try it on beat 10 instead.")
+}
+
+test "playing pauses at the longest chosen length" {
+  var app = App.new(1, 1, music_of("2-3"))
+  _ = press(edit app, "\r")
+  while app.is_playing { app.play_beat() }
+  expect app.game.playhead == 3
+}
+
+test "under Uncle's eye, the hints and the marks follow the chosen music" {
+  var app = App.new(2, 1, music_of("2-4"))
+  expect press(edit app, "").contains("Uncle (-_-)")
+  for (before, beat) in [(0, 2), (2, 5), (5, 8), (8, 11), (11, 14)] {
+    expect press(edit app, "h").contains(" on beat {beat}.")
+    _ = press(edit app, stops_on([beat - before]))
+  }
+
+  expect press(edit app, "").contains("HOORAY!")
+
+  own_win = stops_on([5, 8, 11, 14, 19])
+  var unchosen = App.new(2, 1)
+  expect press(edit unchosen, own_win).contains("HOORAY!")
+  expect beats_marked(screen_with_music(2, "2-4", own_win), "!") == [5, 19]
+}
+
+test "at the last level, chosen music changes the hints and the wins, and Gran still counts" {
+  expect screen_with_music(6, "2-5", stops_on([5]) + "h").contains("Try stop 2 on beat 8.")
+  expect screen_with_music(6, "2-5", stops_on([5, 8, 12, 14, 17, 21, 23, 25])).contains("HOORAY!")
+  expect screen_with_music(6, "2-5", stops_on([5, 10, 15])).contains("Gran noticed 3 equal")
+}
+
+test "n carries the music on to the next level" {
+  keys = each(stops_on([2, 5, 7, 12]), stops_on([3, 5, 7, 10])) + "n"
+  screen = screen_with_music(1, "2-5", keys)
+  expect screen.contains("level 2, party 2 ") and screen.contains("Stop every 2 to 5 beats")
+  expect screen.contains("Gran (-_-)") and not screen.contains("Skipped")
+  expect screen_with_music(1, "2-5", keys + stops_on([2, 5, 7, 10, 12])).contains("HOORAY!")
+}
+
+test "n carries the music on when she gives up, even if it was the party's own" {
+  screen = screen_with_music(2, "3-5", each("nnn", ">> nnnn"))
+  expect screen.contains("level 2, party 4 ") and screen.contains("Stop every 3 to 5 beats")
+}
+
+test "n skips the parties that don't suit the music, and says so" {
+  screen = screen_with_music(1, "2-3", stops_on([3, 5, 7, 10]) + "n")
+  expect screen.contains("level 2, party 4 ") and screen.contains("Stop every 2 to 3 beats")
+  expect screen.contains("Skipped on to party 4, the next that suits this music.")
+}
+
+test "after a win, n stays at the level if no party above suits the music" {
+  screen = screen_with_music(1, "1-1", stops_on([1, 2, 3, 4]) + "n")
+  expect screen.contains("level 1, party 5 ") and screen.contains("Stop every 1 to 1 beats")
+  expect screen.contains("No party at level 2 suits this music, so here's another at level 1.")
 }
