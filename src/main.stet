@@ -4,9 +4,11 @@
 import cli
 import io
 import screen_io { ScreenIo }
+import system
 import terminal
 import extra/term_ui as ui
 import ./app { App }
+import ./music { Music }
 import ./puzzle
 import ./view
 
@@ -14,9 +16,12 @@ import ./view
 data Options {
   level: puzzle.Level = 1,  // how hard the party is
   party: puzzle.Seed?,      // which party, in place of a random one
+  music: Music?,            // how many beats the music may last, from 1 to 6, such as 2-5
 }
 
-Options is cli.Cli { level as "-l --level N", party as "-p --party N" }
+Options is cli.Cli {
+  level as "-l --level N", party as "-p --party N", music as "-m --music MIN-MAX"
+}
 
 // How long the program has to finish after a signal such as SIGTERM.
 const time_to_stop = 5s
@@ -34,9 +39,30 @@ fn run_on_screen(edit app: App) -> ui.Ending {
   ending
 }
 
+// Fails if the party that she names doesn't suit the music, or if none at the level does.
+fn starting_app(options: Options) -> App {
+  level = options.level
+  seed = options.party else {
+    return App.at_or_after(level, 1 + Random.below(puzzle.last_seed), options.music)
+      else fail cli.invalid(
+        "parcel",
+        "no party at level {level} suits this --music. Allow more lengths",
+      )
+  }
+
+  App.new(level, seed, options.music) catch reason {
+    problem: LogLine = match reason {
+      :no_win => "it couldn't be won"
+      :idle_watcher(watcher) => "{system.unquoted_line(watcher.title)} would have no plan to spoil"
+    }
+
+    fail cli.invalid("parcel", "level {level}, party {seed} doesn't suit this --music: {problem}")
+  }
+}
+
 fn main() -> u8 {
   options = cli.read<Options>("parcel") catch e { return cli.report(e) }
-  var app = App.new(options.level, options.party else (1 + Random.below(puzzle.last_seed)))
+  var app = starting_app(options) catch e { return cli.report(e) }
   ending = run_on_screen(edit app) catch e {
     return io.report(1, "parcel: can't use the terminal: {e}")
   }
