@@ -3,9 +3,10 @@
 import extra/term_ui as ui
 import ./app { App }
 import ./game { Game }
+import ./music { Music }
 import ./puzzle { Level, Seed, puzzle_of }
 import ./reading { HelpEntry, ReadCard, ReadParcel, ReadWatcher }
-import ./samples { first_party }
+import ./samples { first_party, music_of }
 import ./view
 
 fn press(edit app: App, keys: Str) -> Text {
@@ -440,4 +441,42 @@ test "the known solution wins by the cards on the screen" (level: Level, seed: S
 // A quick run draws only a few levels, and each size of circle has its own layout.
 test "she can foresee a win at every level" {
   expect wins_by_known_solution(Level(each(1..=6)), Seed(each(1..=3)))
+}
+
+// Plays the party's known solution, and then does these things. She knows the lengths only from the
+// title, which has to show the chosen ones.
+fn win_and_adjust(take app: App, music: Music, actions: [Action]) {
+  solution = copy app.game.puzzle.solution
+  lengths = List.filled_by(solution.stops.size, index => solution.music_length(index))
+  var player = play(edit app, lengths)
+  expect player.briefing.shortest == music.shortest and player.briefing.longest == music.longest
+  expect player.has_won()
+  for action in actions { player.act(edit app, action) }
+}
+
+// At the two levels above these, tight music can take seconds to find a party for.
+type QuickLevel = Int where 1 <= it <= 4
+
+test "she foresees every screen, whatever music is chosen" (
+  level: QuickLevel,
+  seed: Seed,
+  music: Music,
+  actions: List<Action>,
+) {
+  found = App.at_or_after(level, seed, music)
+  expect (found is none) == (level > 1 and music.shortest == music.longest)
+  if found is some(app) { win_and_adjust(app, music, actions.first_items(20)) }
+}
+
+test "she can foresee a win at the last two levels, with tight or loose music" {
+  (level, seed, text) = each((5, 3, "2-3"), (5, 1, "1-6"), (6, 56, "1-2"), (6, 49, "5-6"))
+  music = music_of(text)
+  win_and_adjust(App.new(Level(level), Seed(seed), music), music, [:move_later, :jump_back, :clear])
+}
+
+test "she foresees each action at both ends of the longest song that can be chosen" {
+  var app = App.new(6, 1, music_of("1-6"))
+  var player = play(edit app, [1, 7, 34, 6])
+  for _ in 0..each(0, 4) { player.act(edit app, :jump_back) }
+  player.act(edit app, each(Action.all))
 }

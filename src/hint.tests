@@ -1,3 +1,4 @@
+import ./music { Music }
 import ./plan { Beat }
 import ./puzzle { Level, Seed, puzzle_of }
 import ./samples { first_party, plan_of }
@@ -26,8 +27,7 @@ test "a hint never asks her to give up a stop that could win" (level: Level, see
   }
 }
 
-test "doing as the hints say wins from any plan" (level: Level, seed: Seed, stops: List<Beat>) {
-  made = Puzzle.generate(level, seed)
+fn check_hints_lead_to_a_win(made: Puzzle, stops: [Beat]) {
   var planned = plan_of(stops.first_items(made.party.headcount()))
   for _ in made.party.cards {
     // A hint's numbers are a stop and its beat.
@@ -38,4 +38,18 @@ test "doing as the hints say wins from any plan" (level: Level, seed: Seed, stop
   }
 
   expect playback.wins(made.party, planned)
+}
+
+test "doing as the hints say wins from any plan" (level: Level, seed: Seed, stops: List<Beat>) {
+  check_hints_lead_to_a_win(Puzzle.generate(level, seed), stops)
+}
+
+test "doing as the hints say wins with any music that suits the party" (
+  level: Level,
+  seed: Seed,
+  music: Music,
+  stops: List<Beat>,
+) {
+  made = Puzzle.numbered(level, seed, music) catch _ { return }
+  check_hints_lead_to_a_win(made, stops)
 }
