@@ -35,8 +35,22 @@ pub type Command =
   | new_party
   | help
 
+// The party's lengths are the ones that she chose, or its own if she chose none.
+spec fn App.is_as_chosen(self) -> Bool {
+  own = Puzzle.generate(@level, @seed).party
+  @game.puzzle.party == if @music is some(chosen) { own.with_music(chosen) } else { own }
+}
+
 // Fails if the party doesn't suit the music.
 pub fn App.new(level: Level, seed: Seed, music: Music? = none) -> App {
+  claim if succeeds {
+    result.level == level and result.seed == seed and result.music == music
+  }
+
+  claim if succeeds {
+    result.is_as_chosen() and puzzle.is_fit_to_offer(result.game.puzzle.party)
+  }
+
   App { level, seed, music, game: Game.new(Puzzle.numbered(level, seed, music)) }
 }
 
@@ -59,6 +73,13 @@ pub fn App.obey(edit self, command: Command) {
   // Looking around, asking for a hint and playing leave the party and the plan alone.
   claim command is :new_party or @game.puzzle == old @game.puzzle
   claim command is :new_party | :toggle_stop | :nudge(_) | :clear or @game.plan == old @game.plan
+
+  // Her choice of music lasts for the run, and never leads to a party that it spoils.
+  claim @music == old @music
+  claim if (old self).is_as_chosen() { @is_as_chosen() }
+  claim if puzzle.is_fit_to_offer(old @game.puzzle.party) {
+    puzzle.is_fit_to_offer(@game.puzzle.party)
+  }
 
   // Changing a stop never changes what came before it.
   spec party = old @game.puzzle.party
@@ -124,6 +145,7 @@ pub fn App.beat_time(self) -> Duration {
 
 pub fn App.play_beat(edit self) {
   claim @game.puzzle == old @game.puzzle and @game.plan == old @game.plan
+  claim @music == old @music
 
   @game.seek(@game.playhead + 1)
   @is_playing = @has_more_to_play()

@@ -3,6 +3,7 @@
 // Every scene is worked out afresh from the party and the plan, so rewinding has nothing to undo.
 part watcher_proofs
 
+import ./music { Music }
 import ./party { Party, Seat, Watcher }
 import ./plan { Beat, Plan }
 import ./scene { Scene }
