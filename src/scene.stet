@@ -154,8 +154,4 @@ pub proof fn only_the_cards_make_habits_differ(a: Party, b: Party, seat: Int) {
   require a.cards == b.cards and behaves_differently_after_a_win(a, seat)
 
   claim behaves_differently_after_a_win(b, seat)
-
-  prove every scene: Scene {
-    if scene.holder < a.cards.size { scene.after_beat(a) == scene.after_beat(b) }
-  }
 }
