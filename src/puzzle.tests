@@ -107,6 +107,21 @@ test "level 1's parties stay as they were" {
   expect checksum == 177_621_862
 }
 
+// These checksums were taken before the music could be chosen.
+test "with no choice of music, the parties of levels 2 to 6 stay as they were" {
+  level = Level(each(2..=6))
+  var checksum = 0
+  for seed in 1..=20 {
+    drawn = Puzzle.numbered(level, seed, none).party
+    cards = drawn.cards.map(card => "{card.name} {card.usual} {card.after_win}").join(" ")
+    for byte in "{cards} {drawn.shortest} {drawn.longest} {drawn.watchers}".bytes {
+      checksum = (checksum * 31 + byte) % 1_000_000_007
+    }
+  }
+
+  expect checksum == [753_796_641, 904_246_541, 697_806_408, 641_603_933, 586_723_967][level - 2]
+}
+
 test "a watcher matters only if some plan loses to them alone" {
   expect rules_out_a_win(each(:gran, :auntie), first_party([:gran, :auntie]))
 
