@@ -29,6 +29,7 @@ It needs a UTF-8 terminal of at least 80×24.
     stet build
     tmp/main                        # a random party of four
     tmp/main --level 6 --party 1    # levels are 1 to 6, and each has parties 1 to 9999
+    tmp/main --music 2-5            # stretches of 2 to 5 beats are permitted
 
 | Key | What it does |
 |-|-|
@@ -45,6 +46,22 @@ It needs a UTF-8 terminal of at least 80×24.
 | q | Quit |
 
 For a first win, run `tmp/main --party 1` and stop the music on beats 3, 5, 7 and 10.
+
+## Choosing the music
+Each party comes with music of 2 to 4 beats or 3 to 5. For more leeway or less, choose your own with
+`--music 2-5` or `-m 2-5`. It takes two whole numbers from 1 to 6, with the first no greater than
+the second. The choice lasts for the run, and the title shows it.
+
+A party keeps its children, seats, habits and watchers, so it may become easier or harder than its
+level, or even obvious. But you're only given a party that suits the music: it can still be won, and
+each watcher still has a plan to spoil.
+
+- If `--party` names one that doesn't suit, it's refused with the reason, and exit status 2.
+- A random start, and `n`, go on to the next party that does. At levels 5 and 6, few suit a choice
+  of just two lengths, such as 3-4. Finding one at level 6 takes about a second, and at worst about
+  eight, during which the game doesn't answer keys.
+- Music of one length, such as 3-3, suits no party that has a watcher. So it's only for level 1, and
+  `n` stays there after a win.
 
 ## What's proved
 - Each stop takes off exactly one layer, which goes to the child holding the parcel, and no other
@@ -66,14 +83,21 @@ For a first win, run `tmp/main --party 1` and stop the music on beats 3, 5, 7 an
 - The stop that a hint suggests can lead to a win, along with your stops before it. A hint only asks
   you to move a stop if no win begins with your stops as far as that one. It says that your plan
   wins exactly when it does.
-- Any party that you're given can be won under its watchers' eyes, but not by always taking the
-  first chance that nobody would notice. It has its level's number of children and of different
-  watchers, and no more solutions than its level allows. Each level's limits are harder than those
+- Any party that you're given can be won under its watchers' eyes, whatever music you choose. It has
+  its level's number of children and of different watchers.
+- At its own lengths, a party can't be won by always taking the first chance that nobody would
+  notice, and has no more solutions than its level allows. Each level's limits are harder than those
   of the one below.
-- For each watcher at a party, there's a plan that loses, but would win without that watcher.
+- For each watcher at a party, there's a plan that loses, but would win without that watcher. That
+  holds with chosen music too.
+- Chosen music replaces a party's lengths and nothing else. It never changes how a child passes or
+  what a watcher notices. No command changes the choice, and each new party has those lengths.
+- Music is refused for a party only if it leaves no win, or a watcher with no plan to spoil. The
+  search for a party that suits it finds the first from where it starts, if the level has any.
 
 The proofs stop at the game's state. None of them is about what's drawn, the words of a hint, or
-which key makes which edit. Nor is the party that `n` picks.
+which key makes which edit. Nor is reading the options, or the level and number from which `n`
+starts to look.
 
 ## What's checked as it runs
 - Each new party's solution is played through before you see the party, and so is the plan that a
@@ -86,6 +110,9 @@ which key makes which edit. Nor is the party that `n` picks.
   notice, the timeline, the commentary and the win. That is what ties the words on a card to the
   habit or the watcher's rule that's proved.
 - That nothing changes while the window is too small, whatever keys are pressed.
+- That the title shows the chosen lengths, and the rest of the screen follows them. The model player
+  reads them from the title, with any music at levels 1 to 4, and with examples at levels 5 and 6.
+- Reading `--music`, and the words of each refusal, by examples.
 - The words of a hint, playing by itself, and going on to a new party, mostly by examples.
 - The help's page about the watchers, by examples.
 - The colours of the children, of treats and of mistakes, by examples. Nothing checks the others.
@@ -93,7 +120,12 @@ which key makes which edit. Nor is the party that `n` picks.
   who clings and another who throws. The first 30 parties of each level, and some random ones, are
   checked against NOTES.md, and all three watchers have to turn up among the 30.
 - That level 1's parties are the same as before there were watchers, by a checksum of the first 300.
+- That the other levels' parties are the same as before there was a choice of music, by a checksum
+  of the first 20 of each.
 - The count of dead ends. A party is proved to reach its level's minimum by the solver's count, but
   that count is only compared with a plain one.
-- That a party is always found, within a second. slow/every_party.stet makes all 59,994 of them in
+- That a level and a number always give a party, within a second. slow/every_party.stet makes all 59,994 of them in
   about four minutes, and the slowest takes about a fifth of a second.
+- That a hint comes within a second, and that every level has parties for any music of two lengths
+  or more. slow/every_music.stet tries each party with all 21 choices in about four minutes, and the
+  slowest hint takes about a hundredth of a second.
