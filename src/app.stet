@@ -43,6 +43,9 @@ spec fn App.is_as_chosen(self) -> Bool {
 
 // Fails if the party doesn't suit the music.
 pub fn App.new(level: Level, seed: Seed, music: Music? = none) -> App {
+  claim fails
+    == (music is some(chosen)
+      and not puzzle.is_fit_to_offer(Puzzle.generate(level, seed).party.with_music(chosen)))
   claim if succeeds {
     result.level == level and result.seed == seed and result.music == music
   }

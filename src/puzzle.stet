@@ -147,6 +147,7 @@ pub fn Puzzle.numbered(level: Level, seed: Seed, music: Music?) -> Puzzle {
   claim if music is none { succeeds and result == own }
   claim if succeeds and music is some(chosen) { result.party == own.party.with_music(chosen) }
   claim if succeeds { is_fit_to_offer(result.party) }
+  claim if music is some(chosen) { succeeds == is_fit_to_offer(own.party.with_music(chosen)) }
 
   made = Puzzle.generate(level, seed)
   if music is some(chosen) { made.with_music(chosen) } else { made }
