@@ -73,31 +73,35 @@ each watcher still has a plan to spoil.
 - On each beat, the parcel goes where the holder's habit sends it.
 - No child's two habits always do the same thing. They may still agree on a given beat, as when a
   child "skips winners" and there's no winner to skip.
-- Two plans with the same stops up to some beat give the same party up to that beat.
-- Space adds or removes only the stop at the playhead. x removes just the stops from the playhead
-  on. - and + move the latest stop at or before the playhead, and those after it, by one beat, and
-  leave the others. An edit that's refused changes nothing.
-- None of those edits changes the party before the first beat that it touches. No other command but
-  `n` changes the plan or the party at all, and nor does playing by itself.
+- Two plans with the same stops up to some beat play out the same way up to that beat.
+- Space adds or removes only the stop on the beat that you're at. `x` removes just the stops from
+  that beat on. `-` and `+` move the latest stop at or before that beat, and those after it, by one
+  beat, and leave the others. An edit that's refused changes nothing.
+- None of those edits changes what happened before the first beat that it touches. Only they and
+  `n` change your plan, and only `n` changes the children, the watchers or the permitted lengths.
 - The solver finds every plan that wins, and no other. The timeline is long enough for all of them.
 - The stop that a hint suggests can lead to a win, along with your stops before it. A hint only asks
-  you to move a stop if no win begins with your stops as far as that one. It says that your plan
+  you to move a stop if you can't win by keeping it and those before it. It says that your plan
   wins exactly when it does.
 - Any party that you're given can be won under its watchers' eyes, whatever music you choose. It has
   its level's number of children and of different watchers.
-- At its own lengths, a party can't be won by always taking the first chance that nobody would
-  notice, and has no more solutions than its level allows. Each level's limits are harder than those
-  of the one below.
+- Without `--music`, you can't win just by always stopping at the first chance: the first permitted
+  beat when the holder has no treat and nobody would notice.
+- Without `--music`, a party has no more solutions than its level allows. A level allows no more
+  than the one below, but may allow as many.
 - For each watcher at a party, there's a plan that loses, but would win without that watcher. That
   holds with chosen music too.
 - Chosen music replaces a party's lengths and nothing else. It never changes how a child passes or
   what a watcher notices. No command changes the choice, and each new party has those lengths.
 - Music is refused for a party only if it leaves no win, or a watcher with no plan to spoil. The
-  search for a party that suits it finds the first from where it starts, if the level has any.
+  search for another party never passes over one that suits the music.
 
-The proofs stop at the game's state. None of them is about what's drawn, the words of a hint, or
-which key makes which edit. Nor is reading the options, or the level and number from which `n`
-starts to look.
+The proofs are about the game's state. These parts of the rules above are only tested:
+- What's drawn, the words of a hint, and which key makes which edit.
+- Reading the options, and using them to choose your first party.
+- That `n` does go on to a new party, and at the right level and number.
+- Each level's numbers, such as how many children it has and how many solutions it allows. The
+  proofs take them from the program's own table.
 
 ## What's checked as it runs
 - Each new party's solution is played through before you see the party, and so is the plan that a
