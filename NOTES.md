@@ -1,13 +1,7 @@
 # Notes
 
 ## Open questions about the spec
-- **What if `--music` leaves a party with no win?** The ticket doesn't say, and it's common: 2-3
-  does so to half of level 1's parties. Rule 4 is taken to outrank the ticket, so such a party is
-  never given. It's refused if `--party` names it, and otherwise skipped.
-- **What if `--music` leaves a watcher with no plan to rule out,** as 2-3 does to Gran at level 2,
-  party 2? The ticket waives a level's limits but not rule 4, so that party is refused or skipped
-  too, although it can be won. If that half of rule 4 is only meant for a party's own lengths, more
-  parties could be offered.
+None.
 
 ## Rules that must always hold
 1. Each time I stop the music, exactly one layer comes off, and it goes to the child who is holding
@@ -39,9 +33,11 @@
 - In a circle of four or five, no card has both "throws" and "skips a child".
 - Music may last 2 to 4 beats or 3 to 5, depending on the party, unless `--music` chooses other
   lengths, from 1 to 6. The choice lasts for the run, and changes nothing else about a party.
-- A party suits the chosen music if rule 4 still holds of it. `--party` with one that doesn't is
-  refused, with the reason and exit status 2. A random start, and `n`, go on to the next number that
-  does, and from 9999 to 1. `n` says when it has skipped any.
+- A party suits the chosen music if rule 4 still holds of it, so not if it's left with no win or
+  with an idle watcher. `--party` with one that doesn't suit is refused, with the reason and exit
+  status 2.
+- A random start, and `n`, go on to the next number that suits the music, and from 9999 to 1. `n`
+  says when it has skipped any.
 - Music of just one length, such as 3-3, allows just one plan, so no party with a watcher suits it.
   It's refused from level 2, and after a win at level 1, `n` stays at level 1 and says why.
 - A stop is suspicious if its music was shorter or longer than is permitted, or a watcher noticed it.
@@ -57,7 +53,7 @@
 - A level and a number always give the same party and watchers, within a second. Different numbers
   may give the same puzzle.
 - At its own lengths, no party can be won just by always taking the first chance, on a child who has
-  no treat, that nobody would notice.
+  no treat, that nobody would notice. A steady rhythm may win where Gran isn't watching.
 - Higher levels have more children or more habits, allow no more solutions, and ask for more dead
   ends. From level 1 to 6, a party has 4, 5, 6, 6, 7 or 8 children, at most 4, 3, 3, 2, 2 or 1
   solutions, and at least 2, 5, 10, 15, 25 or 40 dead ends. A dead end is an unfinished plan with no
@@ -79,7 +75,8 @@
 - Playing by itself pauses once the music after the last planned stop is as long as is permitted.
 - `n` goes to the next party number, and has to be pressed twice to give up an unfinished plan. It
   goes up a level if the plan wins as she presses it, even if she hasn't watched it end.
-- `x` and `q` don't ask first, and there's no undo.
+- At the party, `x` and `q` don't ask first, and there's no undo. `n` twice after a win goes on
+  twice.
 - On the help page, `w` turns to a second page, about the watchers.
 - While the window is smaller than 80×24, the party waits, and no key changes it.
 - Nothing is saved between runs.
