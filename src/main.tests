@@ -19,9 +19,9 @@ test "q quits, and the terminal is put back" {
   expect Stdout.out.contains("Rigging Pass the Parcel")
 }
 
-test "Ctrl-C isn't a success" {
+test "Ctrl-C isn't a success, at the party or in the help" {
   run_as_written()
-  Stdin.after(1s, "\x03")
+  Stdin.after(1s, each("", "?", "?w") + "\x03")
   expect main() == 130
 }
 

@@ -377,14 +377,26 @@ test "any key closes the help's second page, and w does nothing at the party" {
   expect screen_after(">>" + each("?w ", "?w>", "?w?", "?ww", "w")) == screen_after(">>")
 }
 
-test "q quits, even from the help page or a small window" {
-  var app = App.new(1, 1), session = ui.Session.new(each((80, 24), (79, 24)))
-  for keys in [each("", "?", "?w"), "q"] {
-    expect not session.has_quit()
-    session.send_keys(keys)
-    _ = session.render((edit provider) => with ui.View = edit provider { show(edit app) })
-  }
+test "q and Ctrl-A go back from the help to her plan, and only a further q quits" {
+  var app = App.new(1, 1), session = ui.Session.new((80, 24))
+  session.send_keys(with_arrows(stops_on([3, 5, 7])) + each("?wq", "?q", "?\x01"))
+  screen = render(edit session, edit app)
+  expect not session.has_quit() and screen == screen_after(stops_on([3, 5, 7]))
 
+  session.send_keys("q")
+  _ = render(edit session, edit app)
+  expect session.has_quit()
+}
+
+test "q quits from a small window, even if the help is open" {
+  var app = App.new(1, 1), session = ui.Session.new((80, 24))
+  session.send_keys(each("", "?", "?w"))
+  _ = render(edit session, edit app)
+  session.resize(each((79, 24), (60, 20)))
+  expect render(edit session, edit app).contains("q to quit") and not session.has_quit()
+
+  session.send_keys("q")
+  _ = render(edit session, edit app)
   expect session.has_quit()
 }
 
