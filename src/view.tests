@@ -1,5 +1,5 @@
 // A Session runs the view with no terminal.
-import extra/tui { Color, Run }
+import extra/tui { Color, Mods, Run }
 import ./game { Game }
 import ./party { Watcher }
 import ./puzzle { Level, Seed, puzzle_of }
@@ -386,6 +386,33 @@ test "q and Ctrl-A go back from the help to her plan, and only a further q quits
   session.send_keys("q")
   _ = render(edit session, edit app)
   expect session.has_quit()
+}
+
+fn check_key_leaves_the_help(key: Key, mods: Mods) {
+  opening = each("?", "?w")
+  var app = App.new(1, 1), session = ui.Session.new((80, 24))
+  _ = press(edit app, ">> ")
+  var expected = copy app
+  if mods is :ctrl and key is :char('c' | 'z' | 'l') {
+    expected.help_page = if opening == "?" { :basics } else { :watchers }
+  } else if opening == "?" and key == :char('w') and mods is :plain {
+    expected.help_page = :watchers
+  }
+
+  session.send_keys(opening)
+  session.send_event(:key(key, mods))
+  _ = render(edit session, edit app)
+  expect app == expected and session.has_quit() == (key == :char('c') and mods is :ctrl)
+}
+
+test "any key goes back from the help, and does nothing else" (key: Key, mods: Mods) {
+  check_key_leaves_the_help(key, mods)
+}
+
+// A drawn key is seldom one that means something.
+test "each letter and each of the game's keys goes back from the help, and does nothing else" {
+  keys = List.filled_by(26, i => Key.char(Char(u8('a' + i)))) + bindings.map(binding => binding.0)
+  check_key_leaves_the_help(each(keys), each(:plain, :ctrl, :alt))
 }
 
 test "q quits from a small window, even if the help is open" {
