@@ -19,6 +19,7 @@ None.
 10. The lengths in the title are the ones by which my stops are judged and my hints are given.
 11. Choosing the music never changes how a child passes, or what a watcher notices.
 12. Without `--music`, every party is exactly as it was before there was a choice.
+13. Apart from Ctrl-C, no key that I press while the help is showing changes or loses my plan.
 
 ## Other rules
 - The parcel starts with the child at the top, going clockwise. On each beat the child acts first,
@@ -77,6 +78,8 @@ None.
   goes up a level if the plan wins as she presses it, even if she hasn't watched it end.
 - At the party, `x` and `q` don't ask first, and there's no undo. `n` twice after a win goes on
   twice.
-- On the help page, `w` turns to a second page, about the watchers.
-- While the window is smaller than 80×24, the party waits, and no key changes it.
+- On the help's first page, `w` turns to a second, about the watchers. Ctrl-C, Ctrl-Z and Ctrl-L work
+  as at the party. Any other key on either page, even `q`, only goes back to the party.
+- While the window is smaller than 80×24, the party waits, and no key changes it. `q` quits there,
+  even if the help is open.
 - Nothing is saved between runs.

@@ -54,12 +54,12 @@ fn show_party(edit app: App) {
   if app.is_playing and ui.after("beat {app.game.playhead}", app.beat_time()) { app.play_beat() }
 }
 
-// w turns to the second page, and any other key closes the help. The key does nothing else, unless
-// it's one that quits or suspends.
+// w turns to the second page, and any other key closes the help. The key does nothing else.
 fn turn_or_close_help(edit app: App) {
   ui.intercept_keys(event => {
-    if event is :key(:char('q'), _) | :key(_, :ctrl) { return false }
-    turns_page = app.help_page == :basics and event is :key(:char('w'), _)
+    // The event loop interrupts, suspends and redraws at these.
+    if event is :key(:char('c' | 'z' | 'l'), :ctrl) { return false }
+    turns_page = app.help_page == :basics and event is :key(:char('w'), :plain)
     app.help_page = if turns_page { :watchers } else { none }
     true
   })
