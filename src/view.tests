@@ -583,3 +583,62 @@ test "after a win, n stays at the level if no party above suits the music" {
   expect screen.contains("level 1, party 5 ") and screen.contains("Stop every 1 to 1 beats")
   expect screen.contains("No party at level 2 suits this music, so here's another at level 1.")
 }
+
+const looking = "Looking for a party that suits this music…"
+
+// The next party that suits this music is 874.
+fn start_looking(edit session: ui.Session) -> App {
+  var app = App.new(6, 867, music_of("3-4"))
+  session.send_keys(with_arrows(">>> nn"))
+  expect render(edit session, edit app).contains(looking)
+  app
+}
+
+test "no key but q does anything while the game looks for a party, or is saved up" (
+  keys: [Key; 2],
+  commands: [u8; 4],
+) {
+  var session = ui.Session.new((80, 24))
+  var app = start_looking(edit session)
+  while render(edit session, edit app).contains(looking) {
+    before = copy app
+    for key in commands.map(choice => bindings[choice % bindings.size].0) + keys[..] {
+      if key != :char('q') { session.send_event(:key(key, :plain)) }
+    }
+
+    expect render(edit session, edit app).contains(looking) and app == before
+    session.advance(session.next_timeout() else panic("the search has stalled"))
+  }
+
+  notice = "Skipped on to party 874, the next that suits this music."
+  expect app == App { ..App.new(6, 874, music_of("3-4")), notice }
+  expect not session.has_quit() and session.next_timeout() is none
+}
+
+test "q quits while the game looks for a party, even after ?" {
+  var session = ui.Session.new((80, 24))
+  var app = start_looking(edit session)
+  session.send_keys(each("q", "?q"))
+  _ = render(edit session, edit app)
+  expect session.has_quit()
+}
+
+test "the search waits while the window is too small, and then carries on" {
+  var session = ui.Session.new((80, 24))
+  var app = start_looking(edit session)
+  for (size, seed) in [((60, 20), 867), ((80, 24), 874)] {
+    session.resize(size)
+    for _ in 0..20 {
+      _ = render(edit session, edit app)
+      session.advance(1s)
+    }
+
+    expect app.seed == seed
+  }
+}
+
+test "n twice after a win goes on twice, where parties are quick to find" {
+  keys = stops_on([3, 5, 7, 10]) + "nn"
+  expect screen_after(keys).contains("level 2, party 3 ")
+  expect screen_with_music(1, "2-5", keys).contains("level 2, party 3 ")
+}

@@ -38,17 +38,13 @@ class Game:
     def press(self, keys):
         os.write(self.terminal, keys.encode())
 
-    def shows(self, text, within):
+    def wait_for(self, text, within):
         deadline = time.monotonic() + within
         while text.encode() not in self.output:
             left = deadline - time.monotonic()
-            if left <= 0 or not select.select([self.terminal], [], [], left)[0]:
-                return False
+            is_in_time = left > 0 and select.select([self.terminal], [], [], left)[0]
+            assert is_in_time, f"it didn't show {text} within {within} s"
             self.output += os.read(self.terminal, 65536)
-        return True
-
-    def wait_for(self, text, within):
-        assert self.shows(text, within), f"it didn't show {text} within {within} s"
 
     def start_looking(self):
         self.wait_for("Stop every", within=20)
@@ -87,3 +83,10 @@ with Game(6, 4900, "3-4") as game:
     game.wait_for("Hint: try stop 1 on beat", within=20)
     game.press("q")
     game.check_it_ends(0)
+
+# For each music of two lengths, these parties are followed by the longest search.
+for party, music in [(56, "1-2"), (8058, "2-3"), (4900, "3-4"), (5000, "4-5"), (3927, "5-6")]:
+    with Game(6, party, music) as game:
+        game.start_looking()
+        game.press("nxh\r ?" * 20 + "q")
+        game.check_it_ends(0)
