@@ -20,6 +20,8 @@ None.
 11. Choosing the music never changes how a child passes, or what a watcher notices.
 12. Without `--music`, every party is exactly as it was before there was a choice.
 13. Apart from Ctrl-C, no key that I press while the help is showing changes or loses my plan.
+14. While the game looks for a party, I can quit within a second, and no other key changes which
+    party I get.
 
 ## Other rules
 - The parcel starts with the child at the top, going clockwise. On each beat the child acts first,
@@ -39,6 +41,9 @@ None.
   status 2.
 - A random start, and `n`, go on to the next number that suits the music, and from 9999 to 1. `n`
   says when it has skipped any.
+- Within a second of `n`, there's a new party or the line "Looking for a party that suits this
+  music…". While that shows, `q`, Ctrl-C and SIGTERM end the game as usual, and Ctrl-Z and Ctrl-L
+  still work. Other keys are dropped. The wait for a random first party has no such line.
 - Music of just one length, such as 3-3, allows just one plan, so no party with a watcher suits it.
   It's refused from level 2, and after a win at level 1, `n` stays at level 1 and says why.
 - A stop is suspicious if its music was shorter or longer than is permitted, or a watcher noticed it.
@@ -80,6 +85,6 @@ None.
   twice.
 - On the help's first page, `w` turns to a second, about the watchers. Ctrl-C, Ctrl-Z and Ctrl-L work
   as at the party. Any other key on either page, even `q`, only goes back to the party.
-- While the window is smaller than 80×24, the party waits, and no key changes it. `q` quits there,
-  even if the help is open.
+- While the window is smaller than 80×24, the party or a search for one waits, and no key changes
+  it. `q` quits there, even if the help is open.
 - Nothing is saved between runs.

@@ -59,7 +59,7 @@ each watcher still has a plan to spoil.
 - If `--party` names one that doesn't suit, it's refused with the reason, and exit status 2.
 - A random start, and `n`, go on to the next party that does. At levels 5 and 6, few suit a choice
   of just two lengths, such as 3-4. Finding one at level 6 takes about a second, and at worst about
-  eight, during which the game doesn't answer keys.
+  eight. While `n` is looking, the game says so, and you can quit, but its other keys are ignored.
 - Music of one length, such as 3-3, suits no party that has a watcher. So it's only for level 1, and
   `n` stays there after a win.
 

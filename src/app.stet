@@ -5,7 +5,8 @@ import ./hint
 import ./music { Music }
 import ./plan { Beat }
 import ./playback
-import ./puzzle { Level, Puzzle, Seed, last_level, last_seed }
+import ./puzzle { Level, Puzzle, Seed, last_level, seed_after }
+import ./search { Search }
 
 pub data App {
   level: Level,
@@ -19,6 +20,10 @@ pub data App {
   help_page: help.Page? = none,
   // She has just asked for a new party, and been warned that her plan would be lost.
   is_leaving: Bool = false,
+  // She has left this party, and is waiting for the next.
+  search: Search? = none,
+  // The search is over, and its party is about to be shown.
+  is_arriving: Bool = false,
 }
 
 pub type Command =
@@ -101,6 +106,8 @@ pub fn App.obey(edit self, command: Command) {
     playback.the_past_never_changes(party, @game.plan, old @game.plan, beat, beat, beat)
   }
 
+  if @search is not none { return }
+
   @notice = none
   if command is not :play_or_pause { @is_playing = false }
   if command is not :new_party { @is_leaving = false }
@@ -154,8 +161,12 @@ pub fn App.play_beat(edit self) {
   @is_playing = @has_more_to_play()
 }
 
-// A win leads to the next level, if any of its parties suits the music. Giving up leads to
-// another party at the same one.
+// A win leads to the next level, and giving up to another party at the same one.
+fn App.earned_level(self) -> Level {
+  has_won = playback.wins(@game.puzzle.party, @game.plan)
+  if has_won and @level < last_level { @level + 1 } else { @level }
+}
+
 fn App.leave_party(edit self) {
   has_won = playback.wins(@game.puzzle.party, @game.plan)
   if not has_won and not @game.plan.stops.is_empty() and not @is_leaving {
@@ -164,15 +175,36 @@ fn App.leave_party(edit self) {
     return
   }
 
-  level = if has_won and @level < last_level { @level + 1 } else { @level }
-  next = @seed % last_seed + 1
-  if App.at_or_after(level, next, @music) is some(app) {
-    self = app
-    if @seed != next {
-      @notice = "Skipped on to party {@seed}, the next that suits this music."
-    }
-  } else {
-    self = App.at_or_after(@level, next, @music) else panic("even this party doesn't suit")
-    @notice = "No party at level {level} suits this music, so here's another at level {@level}."
+  earned = @earned_level()
+  must_stay = @music is some(chosen) and puzzle.shuts_out_level(earned, chosen)
+  var search = Search.new(if must_stay { @level } else { earned }, seed_after(@seed), @music)
+
+  // Most searches take only one step, and then she needn't wait at all.
+  search.step()
+  @search = search
+  @notice = "Looking for a party that suits this music…"
+  if search.found is not none { @arrive() }
+}
+
+// The step that finds a party doesn't set `is_arriving` itself. A timer counts from the start of
+// the event that sets it, so that step would use up the view's pause before the arrival.
+pub fn App.keep_looking(edit self) {
+  edit search = @search else panic("there's no search")
+  if search.found is none { search.step() } else { @is_arriving = true }
+}
+
+pub fn App.arrive(edit self) {
+  search = @search else panic("there's no search")
+  game = Game.new(search.found else panic("no party has been found"))
+  notice = arrival_words(search, @earned_level())
+  self = App { level: search.level, seed: search.seed, music: @music, game, notice }
+}
+
+fn arrival_words(search: Search, earned: Level) -> Text? {
+  if search.level != earned {
+    return "No party at level {earned} suits this music, so here's another at level {search.level}."
   }
+
+  if search.seed == search.start { return none }
+  "Skipped on to party {search.seed}, the next that suits this music."
 }

@@ -15,6 +15,8 @@ pub const last_level: Level = 6
 pub type Seed = Int where 1 <= it <= 9999
 pub const last_seed: Seed = 9999
 
+pub fn seed_after(seed: Seed) -> Seed { seed % last_seed + 1 }
+
 pub type Puzzle { pub readonly party: Party, pub readonly solution: Plan }
   claim playback.wins(@party, @solution)
   claim every seat in 0..@party.cards.size { behaves_differently_after_a_win(@party, seat) }
@@ -160,6 +162,18 @@ fn suits(level: Level, seed: Seed, music: Music) -> Bool {
   true
 }
 
+// One length allows only one plan, which can't both win and be ruled out by a watcher. Finding that
+// out party by party would take over a minute at the last level.
+pub fn shuts_out_level(level: Level, music: Music) -> Bool {
+  claim every seed: Seed {
+    if result { not suits(level, seed, music) }
+  } by {
+    one_length_suits_no_watcher(Puzzle.generate(level, seed).party.with_music(music))
+  }
+
+  music.shortest == music.longest and recipe(level).watcher_count > 0
+}
+
 // The first party that suits the music, counting on from `start` and round past the last number.
 pub fn first_suitable(level: Level, start: Seed, music: Music?) -> Seed? {
   claim if music is none { result == start }
@@ -174,16 +188,7 @@ pub fn first_suitable(level: Level, start: Seed, music: Music?) -> Seed? {
   }
 
   chosen = music else return start
-
-  // One length allows only one plan, which can't both win and be ruled out by a watcher. Finding
-  // that out party by party would take over a minute at the last level.
-  if chosen.shortest == chosen.longest and recipe(level).watcher_count > 0 {
-    prove every seed: Seed { not suits(level, seed, chosen) } by {
-      one_length_suits_no_watcher(Puzzle.generate(level, seed).party.with_music(chosen))
-    }
-
-    return none
-  }
+  if shuts_out_level(level, chosen) { return none }
 
   for seed in start..last_seed + 1 {
     if suits(level, seed, chosen) { return seed }

@@ -52,6 +52,17 @@ fn show_party(edit app: App) {
 
   // The timer is named after the beat, so that each beat gets its own full time.
   if app.is_playing and ui.after("beat {app.game.playhead}", app.beat_time()) { app.play_beat() }
+  if app.search is not none { look_for_party(edit app) }
+}
+
+// The event loop runs an overdue timer before it reads keys. So a party that's been found waits for
+// a moment, or it would get the keys that were pressed during the search's last step.
+fn look_for_party(edit app: App) {
+  if app.is_arriving {
+    if ui.after("arrival", 20ms) { app.arrive() }
+  } else if ui.every("search", 1ms) {
+    app.keep_looking()
+  }
 }
 
 // w turns to the second page, and any other key closes the help. The key does nothing else.

@@ -1,0 +1,41 @@
+// Looks for the next party a few numbers at a time, so that the game can answer keys in between.
+import ./music { Music }
+import ./puzzle { Level, Puzzle, Seed, seed_after }
+
+pub type Search {
+  pub readonly level: Level,
+  pub readonly music: Music?,
+  pub readonly start: Seed,
+  // The number that was found, or else the next to try.
+  pub readonly seed: Seed,
+  pub readonly found: Puzzle? = none,
+}
+
+pub fn Search.new(level: Level, start: Seed, music: Music?) -> Search {
+  Search { level, music, start, seed: start }
+}
+
+// A step takes about a fortieth of a second, and a higher level's parties take longer to make.
+table tries_per_step(level: Level) -> Int {
+  1 or 2 => 400
+  3      => 200
+  4      => 60
+  5      => 15
+  6      => 3
+}
+
+pub fn Search.step(edit self) {
+  require @found is none
+
+  for _ in 0..tries_per_step(@level) {
+    @try_number()
+    if @found is not none { return }
+  }
+}
+
+fn Search.try_number(edit self) {
+  @found = Puzzle.numbered(@level, @seed, @music) catch _ {
+    @seed = seed_after(@seed)
+    return
+  }
+}
