@@ -1,6 +1,7 @@
 // A Session runs the view with no terminal.
 import extra/tui { Color, Mods, Run }
 import ./game { Game }
+import ./music { Music }
 import ./party { Watcher }
 import ./puzzle { Level, Seed, puzzle_of }
 import ./reading
@@ -641,4 +642,29 @@ test "n twice after a win goes on twice, where parties are quick to find" {
   keys = stops_on([3, 5, 7, 10]) + "nn"
   expect screen_after(keys).contains("level 2, party 3 ")
   expect screen_with_music(1, "2-5", keys).contains("level 2, party 3 ")
+}
+
+// Types these keys at a party of level 1, and returns the new party's number and the notice.
+fn arrival_after(seed: Seed, music: Music?, keys: Str) -> (Int, Text?) {
+  var app = App.new(1, seed, music)
+  screen = press(edit app, keys)
+  expect screen.contains("level 1, party {app.seed} ")
+  if app.notice is some(notice) { expect reading.read_commentary(screen).1 == notice }
+  (app.seed, app.notice)
+}
+
+test "n passes over the puzzle that she's leaving, and says so" {
+  expect arrival_after(141, none, "n")
+    == (143, "Skipped on to party 143, so as not to repeat the same puzzle.")
+  expect arrival_after(262, music_of("4-4"), "n")
+    == (458, "Skipped on to party 458, so as not to repeat the same puzzle.")
+}
+
+test "a party that repeats the one before can still be had by its number" {
+  var app = App.new(1, 142)
+  for (keys, names) in [("", "Amir Bea Cai Dot"), ("n", "Arlo Ben Cora Dev")] {
+    expect reading.read_cards(press(edit app, keys)).map(card => card.name).join(" ") == names
+  }
+
+  expect app.seed == 143 and app.notice is none
 }
