@@ -1,0 +1,49 @@
+// Compares n with a plain walk through the numbers.
+import ./party { Party }
+
+// All that makes a party the puzzle that it is.
+fn essence(party: Party) -> Text {
+  habits = party.cards.map(card => "{card.usual} {card.after_win}")
+  watchers = party.watchers.map(watcher => Int(watcher)).sorted()
+  "{habits} {watchers} {party.shortest} {party.longest}"
+}
+
+// The number that n should lead to, and whether a repeat lies on the way.
+fn walk_on(left: App, level: Level) -> (Int, Bool) {
+  var seed: Int = left.seed, has_met_repeat = false
+  loop {
+    seed = if seed == 9999 { 1 } else { seed + 1 }
+    offered = App.new(level, seed, left.music) catch _ { continue }
+    if essence(offered.game.puzzle.party) != essence(left.game.puzzle.party) {
+      return (seed, has_met_repeat)
+    }
+
+    has_met_repeat = true
+  }
+}
+
+// `level` is the one that she should be taken to.
+fn check_next_party(edit app: App, level: Level) {
+  (seed, has_met_repeat) = walk_on(app, level)
+  has_skipped = (seed - app.seed).floor_mod(9999) != 1
+  notice: Text? = match (has_skipped, has_met_repeat) {
+    (false, _) => none
+    (true, false) => "Skipped on to party {seed}, the next that suits this music."
+    (true, true) => "Skipped on to party {seed}, so as not to repeat the same puzzle."
+  }
+
+  expected = App { ..App.new(level, seed, app.music), notice }
+  app.obey(:new_party)
+  while app.search is not none {
+    if app.is_arriving { app.arrive() } else { app.keep_looking() }
+  }
+
+  expect (app.seed, app.notice) == (expected.seed, expected.notice)
+  expect app == expected
+}
+
+// Level 1 has the fewest different puzzles, above all with music of one length.
+test "n skips just repeats and parties that don't suit, and says why" (seed: Seed, music: Music?) {
+  var app = App.at_or_after(1, seed, music) else panic("level 1 has parties for any music")
+  for _ in 0..5 { check_next_party(edit app, 1) }
+}
