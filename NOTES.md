@@ -22,6 +22,7 @@ None.
 13. Apart from Ctrl-C, no key that I press while the help is showing changes or loses my plan.
 14. While the game looks for a party, I can quit within a second, and no other key changes which
     party I get.
+15. `n` never gives me the puzzle that I'm leaving, and says so whenever it has skipped a number.
 
 ## Other rules
 - The parcel starts with the child at the top, going clockwise. On each beat the child acts first,
@@ -39,8 +40,12 @@ None.
 - A party suits the chosen music if rule 4 still holds of it, so not if it's left with no win or
   with an idle watcher. `--party` with one that doesn't suit is refused, with the reason and exit
   status 2.
-- A random start, and `n`, go on to the next number that suits the music, and from 9999 to 1. `n`
-  says when it has skipped any.
+- A random start, and `n`, go on to the next number that suits the music, and from 9999 to 1, which
+  isn't a skip.
+- `n` also passes over any party that's the same puzzle as the one she's leaving, and then gives that
+  as its reason for skipping. It doesn't remember earlier ones, and `--party` still gives them all.
+- Two parties are the same puzzle if each seat has the same usual habit and the same habit after a
+  win, and they have the same watchers, in either order, and the same lengths in the title.
 - Within a second of `n`, there's a new party or the line "Looking for a party that suits this
   music…". While that shows, `q`, Ctrl-C and SIGTERM end the game as usual, and Ctrl-Z and Ctrl-L
   still work. Other keys are dropped. The wait for a random first party has no such line.

@@ -41,7 +41,7 @@ It needs a UTF-8 terminal of at least 80×24.
 | x | Clear the stops from this beat on |
 | Enter | Play or pause |
 | h | Hint |
-| n | New party, a level up if you've won |
+| n | New party with another puzzle, a level up if you've won |
 | ? | Explain the habits and the marks, and then with w, the watchers |
 | q | Quit |
 

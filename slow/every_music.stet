@@ -1,25 +1,32 @@
 // Tries every party with every choice of music. That shows that a hint always comes within a
-// second, and that a level has parties for any music, unless it has watchers and the music has one
-// length.
+// second, and that a level has at least two different puzzles for any music, so that n always finds
+// one. The exception is a level with watchers and music of one length, which has none.
 import /src/hint
 import /src/music { Music }
+import /src/party { Party }
 import /src/plan { Plan }
 import /src/puzzle { Puzzle, last_level, last_seed }
 
 fn check_music(level: Int, puzzles: [Puzzle], music: Music) {
-  var suited = 0, slowest = 0s
+  var suited = List<Party>(), slowest = 0s
   for own in puzzles {
     made = own.with_music(music) catch _ { continue }
-    suited += 1
+    suited.push(made.party)
     start = Clock.monotonic()
     _ = hint.words(made, Plan.new())
     slowest = max(slowest, Clock.monotonic() - start)
   }
 
-  Console.print("level {level}: {suited} parties suit {music}, and the slowest hint took {slowest}")
+  Console.print(
+    "level {level}: {suited.size} parties suit {music}, and the slowest hint took {slowest}"
+  )
   if slowest >= 1s { panic("a hint took too long") }
-  if (suited == 0) != (level > 1 and music.shortest == music.longest) {
+  if suited.is_empty() != (level > 1 and music.shortest == music.longest) {
     panic("NOTES.md is wrong about which music a level has parties for")
+  }
+
+  if suited.first() is some(first) and suited.all(other => other.is_same_puzzle(first)) {
+    panic("n would have no other puzzle to go to")
   }
 }
 

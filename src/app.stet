@@ -177,7 +177,8 @@ fn App.leave_party(edit self) {
 
   earned = @earned_level()
   must_stay = @music is some(chosen) and puzzle.shuts_out_level(earned, chosen)
-  var search = Search.new(if must_stay { @level } else { earned }, seed_after(@seed), @music)
+  level = if must_stay { @level } else { earned }
+  var search = Search.new(level, seed_after(@seed), @music, @game.puzzle.party)
 
   // Most searches take only one step, and then she needn't wait at all.
   search.step()
@@ -206,5 +207,7 @@ fn arrival_words(search: Search, earned: Level) -> Text? {
   }
 
   if search.seed == search.start { return none }
-  "Skipped on to party {search.seed}, the next that suits this music."
+  skipped = "Skipped on to party {search.seed}"
+  if search.has_passed_repeat { return "{skipped}, so as not to repeat the same puzzle." }
+  "{skipped}, the next that suits this music."
 }

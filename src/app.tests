@@ -47,3 +47,15 @@ test "n skips just repeats and parties that don't suit, and says why" (seed: See
   var app = App.at_or_after(1, seed, music) else panic("level 1 has parties for any music")
   for _ in 0..5 { check_next_party(edit app, 1) }
 }
+
+test "n goes round from the last number to the first, which isn't a skip" {
+  var app = App.new(1, 9999, each(none, Music.read("1-2")))
+  check_next_party(edit app, 1)
+  expect app.seed == 1 and app.notice is none
+}
+
+test "a search of several steps goes round too" {
+  var app = App.new(5, 9993, Music.read("5-6"))
+  check_next_party(edit app, 5)
+  expect app.seed == 22
+}

@@ -66,3 +66,12 @@ pub fn Party.with_music(self, music: Music) -> Party {
 
   Party { ..self, shortest: music.shortest, longest: music.longest }
 }
+
+// Only the children's names, and the order of the watchers' cards, may differ.
+pub fn Party.is_same_puzzle(self, other: Party) -> Bool {
+  @habits() == other.habits()
+    and Watcher.all.all(watcher => @watchers.has(watcher) == other.watchers.has(watcher))
+    and (@shortest, @longest) == (other.shortest, other.longest)
+}
+
+fn Party.habits(self) -> List<(Habit, Habit)> { @cards.map(card => (card.usual, card.after_win)) }

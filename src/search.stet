@@ -1,18 +1,23 @@
 // Looks for the next party a few numbers at a time, so that the game can answer keys in between.
 import ./music { Music }
+import ./party { Party }
 import ./puzzle { Level, Puzzle, Seed, seed_after }
 
+// It goes round the numbers until one suits the music and isn't the puzzle that she's leaving.
+// slow/every_music.stet shows that there's always one, unless the music shuts out the level.
 pub type Search {
   pub readonly level: Level,
   pub readonly music: Music?,
+  pub readonly leaving: Party,
   pub readonly start: Seed,
   // The number that was found, or else the next to try.
   pub readonly seed: Seed,
   pub readonly found: Puzzle? = none,
+  pub readonly has_passed_repeat: Bool = false,
 }
 
-pub fn Search.new(level: Level, start: Seed, music: Music?) -> Search {
-  Search { level, music, start, seed: start }
+pub fn Search.new(level: Level, start: Seed, music: Music?, leaving: Party) -> Search {
+  Search { level, music, leaving, start, seed: start }
 }
 
 // A step takes about a fortieth of a second, and a higher level's parties take longer to make.
@@ -34,8 +39,15 @@ pub fn Search.step(edit self) {
 }
 
 fn Search.try_number(edit self) {
-  @found = Puzzle.numbered(@level, @seed, @music) catch _ {
+  made = Puzzle.numbered(@level, @seed, @music) catch _ {
     @seed = seed_after(@seed)
     return
+  }
+
+  if made.party.is_same_puzzle(@leaving) {
+    @has_passed_repeat = true
+    @seed = seed_after(@seed)
+  } else {
+    @found = made
   }
 }
