@@ -582,7 +582,16 @@ test "n skips the parties that don't suit the music, and says so" {
 test "after a win, n stays at the level if no party above suits the music" {
   screen = screen_with_music(1, "1-1", stops_on([1, 2, 3, 4]) + "n")
   expect screen.contains("level 1, party 5 ") and screen.contains("Stop every 1 to 1 beats")
-  expect screen.contains("No party at level 2 suits this music, so here's another at level 1.")
+}
+
+test "when n stays at the level, it says why, and whether it skipped any parties" {
+  (start, seed, notice) = each(
+    (1, 5, "No party at level 2 suits this music. Skipped on to party 5 at level 1."),
+    (108, 121, "No party at level 2 suits this music. Skipped on to party 121 at level 1."),
+    (30, 31, "No party at level 2 suits this music, so here's another at level 1."),
+  )
+  keys = stops_on([1, 2, 3, 4]) + "n"
+  expect arrival_after(Seed(start), music_of("1-1"), keys) == (seed, "{notice}")
 }
 
 const looking = "Looking for a party that suits this music…"
