@@ -26,10 +26,14 @@ fn walk_on(left: App, level: Level) -> (Int, Bool) {
 fn check_next_party(edit app: App, level: Level) {
   (seed, has_met_repeat) = walk_on(app, level)
   has_skipped = (seed - app.seed).floor_mod(9999) != 1
-  notice: Text? = match (has_skipped, has_met_repeat) {
-    (false, _) => none
-    (true, false) => "Skipped on to party {seed}, the next that suits this music."
-    (true, true) => "Skipped on to party {seed}, so as not to repeat the same puzzle."
+  is_held_back = app.game.is_won() and level == app.level and level < 6
+  shut_out = "No party at level 2 suits this music"
+  notice: Text? = match (is_held_back, has_skipped, has_met_repeat) {
+    (false, false, _) => none
+    (false, true, false) => "Skipped on to party {seed}, the next that suits this music."
+    (false, true, true) => "Skipped on to party {seed}, so as not to repeat the same puzzle."
+    (true, false, _) => "{shut_out}, so here's another at level 1."
+    (true, true, _) => "{shut_out}. Skipped on to party {seed} at level 1."
   }
 
   expected = App { ..App.new(level, seed, app.music), notice }
@@ -58,4 +62,22 @@ test "a search of several steps goes round too" {
   var app = App.new(5, 9993, Music.read("5-6"))
   check_next_party(edit app, 5)
   expect app.seed == 22
+}
+
+fn play_the_solution(edit app: App) {
+  for stop in copy app.game.puzzle.solution.stops {
+    app.game.seek(stop)
+    app.obey(:toggle_stop)
+  }
+}
+
+test "after a win too, n says whenever it has skipped, whatever the music" (seed: Seed) {
+  for shortest in 1..=6 {
+    for longest in shortest..=6 {
+      var app = App.at_or_after(1, seed, Music { shortest, longest })
+        else panic("level 1 has parties for any music")
+      play_the_solution(edit app)
+      check_next_party(edit app, if shortest == longest { 1 } else { 2 })
+    }
+  }
 }
