@@ -50,7 +50,8 @@ None.
   music…". While that shows, `q`, Ctrl-C and SIGTERM end the game as usual, and Ctrl-Z and Ctrl-L
   still work. Other keys are dropped. The wait for a random first party has no such line.
 - Music of just one length, such as 3-3, allows just one plan, so no party with a watcher suits it.
-  It's refused from level 2, and after a win at level 1, `n` stays at level 1 and says why.
+  It's refused from level 2, and after a win at level 1, `n` stays at level 1 and says why. If it
+  has also skipped any parties, it says so, without the reason for that.
 - A stop is suspicious if its music was shorter or longer than is permitted, or a watcher noticed it.
 - Gran notices a stop whose stretch of music is exactly as long as each of the two before it. The
   first stretch counts from beat 0.

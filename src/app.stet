@@ -202,12 +202,14 @@ pub fn App.arrive(edit self) {
 }
 
 fn arrival_words(search: Search, earned: Level) -> Text? {
-  if search.level != earned {
-    return "No party at level {earned} suits this music, so here's another at level {search.level}."
+  shut_out = "No party at level {earned} suits this music"
+  if search.seed == search.start {
+    if search.level == earned { return none }
+    return "{shut_out}, so here's another at level {search.level}."
   }
 
-  if search.seed == search.start { return none }
   skipped = "Skipped on to party {search.seed}"
+  if search.level != earned { return "{shut_out}. {skipped} at level {search.level}." }
   if search.has_passed_repeat { return "{skipped}, so as not to repeat the same puzzle." }
   "{skipped}, the next that suits this music."
 }
