@@ -82,5 +82,5 @@ test "a random party is one that suits the music" {
   run_as_written()
   Env.arguments = ["--music", "4-4"]
   Stdin.after(1s, "q")
-  expect main() == 0 and Stdout.out.contains("Stop every 4 to 4 beats")
+  expect main() == 0 and Stdout.out.contains("Stop every 4 beats")
 }

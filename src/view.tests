@@ -282,6 +282,12 @@ test "h gives a hint" {
   expect screen_after(">>> h").contains("Try stop 2 on beat 5.")
 }
 
+test "the hint for a winning plan only says to watch it if there's more to see" {
+  win = stops_on([3, 5, 7, 10])
+  expect screen_after("{win}h").contains("Hint: this plan wins. Press n for a new party.")
+  expect screen_after("{win}<h").contains("Hint: this plan wins. Watch it to the end.")
+}
+
 // Types these keys, lets this many tenths of a second pass, and returns the state.
 fn app_after_waiting(keys: Str, tenths: Int) -> App {
   var app = App.new(1, 1), session = ui.Session.new((80, 24))
@@ -500,6 +506,12 @@ test "chosen music keeps the cards, and sets the title, the band and the timelin
   expect reading.read_timeline(screen).last()?.number == 20
 }
 
+test "the title gives music of one length just once" {
+  var app = App.new(1, 13, music_of("3-3"))
+  expect press(edit app, "").contains("Stop every 3 beats")
+  expect press(edit app, stops_on([3, 6, 9, 12])).contains("HOORAY!")
+}
+
 test "wider music allows more wins" {
   (music, keys) = each(
     ("2-5", stops_on([2, 5, 7, 12])),
@@ -581,7 +593,7 @@ test "n skips the parties that don't suit the music, and says so" {
 
 test "after a win, n stays at the level if no party above suits the music" {
   screen = screen_with_music(1, "1-1", stops_on([1, 2, 3, 4]) + "n")
-  expect screen.contains("level 1, party 5 ") and screen.contains("Stop every 1 to 1 beats")
+  expect screen.contains("level 1, party 5 ") and screen.contains("Stop every beat")
 }
 
 test "when n stays at the level, it says why, and whether it skipped any parties" {
