@@ -133,8 +133,13 @@ pub fn read_way(screen: Str) -> Int? {
 // The shortest and the longest music that the title permits.
 pub fn read_permitted(screen: Str) -> (Int, Int) {
   (_, some(rule)) = screen.lines()[0].cut_text("Stop every ") else panic("the title has no rule")
-  [shortest, longest] = rule.words().filter_map(word => word.to_int()) else panic("it says {rule}")
-  (shortest, longest)
+  numbers = rule.words().filter_map(word => word.to_int())
+  match numbers {
+    [] if rule.trim() == "beat" => (1, 1)
+    [only] if only > 1 and rule.trim() == "{only} beats" => (only, only)
+    [low, high] if low < high and rule.trim() == "{low} to {high} beats" => (low, high)
+    else => panic("nobody would say to stop every {rule}")
+  }
 }
 
 pub data HelpEntry { term: Text, meaning: Text }

@@ -288,6 +288,18 @@ test "the hint for a winning plan only says to watch it if there's more to see" 
   expect screen_after("{win}<h").contains("Hint: this plan wins. Watch it to the end.")
 }
 
+test "on each beat of any win, the hint suggests something that can be done" (
+  level: Level,
+  seed: Seed,
+) {
+  var app = App.new(level, seed)
+  stops = app.game.puzzle.solution.stops.map(stop => Int(stop))
+  expect press(edit app, stops_on(stops) + "h").contains("wins. Press n for a new party.")
+  while app.game.playhead > 0 {
+    expect press(edit app, "<h").contains("wins. Watch it to the end.")
+  }
+}
+
 // Types these keys, lets this many tenths of a second pass, and returns the state.
 fn app_after_waiting(keys: Str, tenths: Int) -> App {
   var app = App.new(1, 1), session = ui.Session.new((80, 24))
@@ -510,6 +522,14 @@ test "the title gives music of one length just once" {
   var app = App.new(1, 13, music_of("3-3"))
   expect press(edit app, "").contains("Stop every 3 beats")
   expect press(edit app, stops_on([3, 6, 9, 12])).contains("HOORAY!")
+}
+
+test "the title gives any music in plain English" {
+  shortest = each(1..=6)
+  longest = each(shortest..=6)
+  var app = App.at_or_after(1, 1, music_of("{shortest}-{longest}"))
+    else panic("level 1 has parties for any music")
+  expect reading.read_permitted(press(edit app, "")) == (shortest, longest)
 }
 
 test "wider music allows more wins" {
