@@ -72,6 +72,8 @@ None.
   mistake in it, whose next permitted stop can only go to a child with a treat or be noticed. A
   noticed stop is a mistake. Solutions and dead ends are counted at a party's own lengths.
 - A hint comes within a second, whatever the music.
+- The hint for a winning plan says to watch it to the end, or on its last stop, to press `n`.
+- With music of one length, the title says "Stop every 3 beats", or for 1-1, "Stop every beat".
 - "Sends it back" comes in at level 2, "gloats" at level 3, and "skips winners" at level 4.
 - A suspicious stop or a second treat is allowed and marked, so that she can see what follows. A
   stop that's both is marked `!`.

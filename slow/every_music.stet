@@ -13,7 +13,7 @@ fn check_music(level: Int, puzzles: [Puzzle], music: Music) {
     made = own.with_music(music) catch _ { continue }
     suited.push(made.party)
     start = Clock.monotonic()
-    _ = hint.words(made, Plan.new())
+    _ = hint.words(made, Plan.new(), 0)
     slowest = max(slowest, Clock.monotonic() - start)
   }
 

@@ -131,7 +131,7 @@ fn App.carry_out(edit self, command: Command) {
     :toggle_stop => @game.toggle_stop()
     :nudge(nudge) => @game.nudge_stop(nudge)
     :clear => @game.clear_from_playhead()
-    :hint => @notice = hint.words(@game.puzzle, @game.plan)
+    :hint => @notice = hint.words(@game.puzzle, @game.plan, @game.playhead)
     :play_or_pause => @play_or_pause()
     :new_party => @leave_party()
     :help => @help_page = :basics

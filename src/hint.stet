@@ -68,9 +68,10 @@ fn advise(puzzle: Puzzle, plan: Plan) -> Advice {
   if hint.kept < plan.stops.size { :move_stop(hint.kept, beat) } else { :add_stop(hint.kept, beat) }
 }
 
-pub fn words(puzzle: Puzzle, plan: Plan) -> Text {
+pub fn words(puzzle: Puzzle, plan: Plan, playhead: Beat) -> Text {
   match advise(puzzle, plan) {
-    :already_wins => "Hint: this plan wins. Watch it to the end."
+    :already_wins if playhead < plan.end() => "Hint: this plan wins. Watch it to the end."
+    :already_wins => "Hint: this plan wins. Press n for a new party."
     :add_stop(0, beat) => "Hint: try stop 1 on beat {beat}."
     :add_stop(index, beat) => "Hint: so far, so good. Try stop {index + 1} on beat {beat}."
     :move_stop(index, beat) =>

@@ -4,7 +4,7 @@ import ./puzzle { Level, Seed, puzzle_of }
 import ./samples { first_party, plan_of }
 
 // This party is won at beats 3, 5, 7 and 10.
-fn hint_after(stops: [Beat]) -> Text { words(Puzzle.generate(1, 1), plan_of(stops)) }
+fn hint_after(stops: [Beat]) -> Text { words(Puzzle.generate(1, 1), plan_of(stops), 0) }
 
 expect hint_after([]) == "Hint: try stop 1 on beat 3."
 expect hint_after([3, 5]) == "Hint: so far, so good. Try stop 3 on beat 7."
@@ -13,9 +13,9 @@ expect hint_after([3, 5, 7, 10]) == "Hint: this plan wins. Watch it to the end."
 
 test "a hint leads past the watchers" {
   watched = puzzle_of(first_party([:gran, :auntie]))
-  expect words(watched, plan_of([3, 5, 7, 10]))
+  expect words(watched, plan_of([3, 5, 7, 10]), 0)
     == "Hint: stop 2 can't lead to a win. Try it on beat 7 instead."
-  expect words(watched, plan_of([3, 7, 10, 12])) == "Hint: this plan wins. Watch it to the end."
+  expect words(watched, plan_of([3, 7, 10, 12]), 0) == "Hint: this plan wins. Watch it to the end."
 }
 
 test "a hint never asks her to give up a stop that could win" (level: Level, seed: Seed) {
@@ -31,7 +31,7 @@ fn check_hints_lead_to_a_win(made: Puzzle, stops: [Beat]) {
   var planned = plan_of(stops.first_items(made.party.headcount()))
   for _ in made.party.cards {
     // A hint's numbers are a stop and its beat.
-    numbers = words(made, planned).words().filter_map(word => word.trim_suffix(".").to_int())
+    numbers = words(made, planned, 0).words().filter_map(word => word.trim_suffix(".").to_int())
     [number, beat] = numbers else break
     planned.keep_first(number - 1)
     planned.add(beat)

@@ -95,9 +95,14 @@ fn draw_screen(edit screen: Frame, app: App) {
 fn draw_title(edit frame: Frame, app: App) {
   party = app.game.puzzle.party
   title = " Rigging Pass the Parcel · level {app.level}, party {app.seed}"
-  rule = "Stop every {party.shortest} to {party.longest} beats "
+  rule = "Stop every {length_words(party.shortest, party.longest)} "
   gap = " ".repeat(stage.columns - title.char_count() - rule.char_count())
   frame.put(0, 0, "{title}{gap}{rule}", Style { bold: true, reverse: true })
+}
+
+fn length_words(shortest: Int, longest: Int) -> Text {
+  if shortest < longest { return "{shortest} to {longest} beats" }
+  if longest == 1 { "beat" } else { "{longest} beats" }
 }
 
 fn draw_commentary(edit frame: Frame, app: App) {
