@@ -40,10 +40,21 @@ pub type Command =
   | new_party
   | help
 
-// The party's lengths are the ones that she chose, or its own if she chose none.
+// The party's lengths are the ones that she chose, or its own if she chose none. Any search is for
+// a party to follow this one, with the same choice.
 spec fn App.is_as_chosen(self) -> Bool {
-  own = Puzzle.generate(@level, @seed).party
-  @game.puzzle.party == if @music is some(chosen) { own.with_music(chosen) } else { own }
+  @game.puzzle.party == puzzle.party_numbered(@level, @seed, @music)
+    and if @search is some(search) {
+      search.music == @music
+        and search.leaving == @game.puzzle.party
+        and search.start == seed_after(@seed)
+    }
+}
+
+// She has another puzzle, and a notice unless its number is the very next.
+spec fn App.has_moved_on_from(self, left: App) -> Bool {
+  not @game.puzzle.party.is_same_puzzle(left.game.puzzle.party)
+    and (@seed == left.seed + 1 or (left.seed, @seed) == (9999, 1) or @notice is not none)
 }
 
 // Fails if the party doesn't suit the music.
@@ -87,6 +98,18 @@ pub fn App.obey(edit self, command: Command) {
   claim if (old self).is_as_chosen() { @is_as_chosen() }
   claim if puzzle.is_fit_to_offer(old @game.puzzle.party) {
     puzzle.is_fit_to_offer(@game.puzzle.party)
+  }
+
+  // No command does anything during a search.
+  claim if old @search is not none { self == old self }
+
+  // n asks first, or leaves a search under way, or gives her another puzzle at once.
+  claim if command is :new_party {
+    if @is_leaving or @search is not none {
+      @game == old @game
+    } else {
+      @has_moved_on_from(old self)
+    }
   }
 
   // Changing a stop never changes what came before it.
@@ -190,11 +213,17 @@ fn App.leave_party(edit self) {
 // The step that finds a party doesn't set `is_arriving` itself. A timer counts from the start of
 // the event that sets it, so that step would use up the view's pause before the arrival.
 pub fn App.keep_looking(edit self) {
+  claim self == App { ..old self, search: @search, is_arriving: @is_arriving }
+  claim if (old self).is_as_chosen() { @is_as_chosen() }
+
   edit search = @search else panic("there's no search")
   if search.found is none { search.step() } else { @is_arriving = true }
 }
 
 pub fn App.arrive(edit self) {
+  claim @music == old @music and puzzle.is_fit_to_offer(@game.puzzle.party)
+  claim if (old self).is_as_chosen() { @is_as_chosen() and @has_moved_on_from(old self) }
+
   search = @search else panic("there's no search")
   game = Game.new(search.found else panic("no party has been found"))
   notice = arrival_words(search, @earned_level())

@@ -69,6 +69,15 @@ pub fn Party.with_music(self, music: Music) -> Party {
 
 // Only the children's names, and the order of the watchers' cards, may differ.
 pub fn Party.is_same_puzzle(self, other: Party) -> Bool {
+  claim result
+    == (@cards.size == other.cards.size
+      and (every seat, card in @cards {
+        card.usual == other.cards[seat].usual and card.after_win == other.cards[seat].after_win
+      })
+      and (every watcher: Watcher { @watchers.has(watcher) == other.watchers.has(watcher) })
+      and @shortest == other.shortest
+      and @longest == other.longest)
+
   @habits() == other.habits()
     and Watcher.all.all(watcher => @watchers.has(watcher) == other.watchers.has(watcher))
     and (@shortest, @longest) == (other.shortest, other.longest)

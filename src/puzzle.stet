@@ -143,6 +143,11 @@ pub fn Puzzle.with_music(self, music: Music) -> Puzzle {
   Puzzle { party, solution }
 }
 
+pub spec fn party_numbered(level: Level, seed: Seed, music: Music?) -> Party {
+  own = Puzzle.generate(level, seed).party
+  if music is some(chosen) { own.with_music(chosen) } else { own }
+}
+
 // The party that a level and a number stand for, with the chosen music or else its own.
 pub fn Puzzle.numbered(level: Level, seed: Seed, music: Music?) -> Puzzle {
   spec own = Puzzle.generate(level, seed)
@@ -201,7 +206,7 @@ pub fn first_suitable(level: Level, start: Seed, music: Music?) -> Seed? {
   none
 }
 
-spec fn places_after(start: Int, seed: Int) -> Int {
+pub spec fn places_after(start: Int, seed: Int) -> Int {
   if seed >= start { seed - start } else { seed + last_seed - start }
 }
 

@@ -1,7 +1,7 @@
 // Looks for the next party a few numbers at a time, so that the game can answer keys in between.
 import ./music { Music }
 import ./party { Party }
-import ./puzzle { Level, Puzzle, Seed, seed_after }
+import ./puzzle { Level, Puzzle, Seed, is_fit_to_offer, party_numbered, places_after, seed_after }
 
 // It goes round the numbers until one suits the music and isn't the puzzle that she's leaving.
 // slow/every_music.stet shows that there's always one, unless the music shuts out the level.
@@ -14,6 +14,20 @@ pub type Search {
   pub readonly seed: Seed,
   pub readonly found: Puzzle? = none,
   pub readonly has_passed_repeat: Bool = false,
+}
+  claim if @found is some(made) {
+    made.party == party_numbered(@level, @seed, @music) and is_wanted(made.party, @leaving)
+  }
+
+  // No party that she could have had is passed over.
+  claim every passed: Seed {
+    if places_after(@start, passed) < places_after(@start, @seed) {
+      not is_wanted(party_numbered(@level, passed, @music), @leaving)
+    }
+  }
+
+spec fn is_wanted(party: Party, leaving: Party) -> Bool {
+  is_fit_to_offer(party) and not party.is_same_puzzle(leaving)
 }
 
 pub fn Search.new(level: Level, start: Seed, music: Music?, leaving: Party) -> Search {
