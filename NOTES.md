@@ -92,7 +92,8 @@ None.
 - At the party, `x` and `q` don't ask first, and there's no undo. `n` twice after a win goes on
   twice.
 - On the help's first page, `w` turns to a second, about the watchers. Ctrl-C, Ctrl-Z and Ctrl-L work
-  as at the party. Any other key on either page, even `q`, only goes back to the party.
+  as at the party. Any other key on either page, even `q`, only goes back to the party. A key that
+  the terminal library can't decode, such as the keypad's 5 without Num Lock, does nothing.
 - While the window is smaller than 80×24, the party or a search for one waits, and no key changes
   it. `q` quits there, even if the help is open.
 - Nothing is saved between runs.

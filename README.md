@@ -43,7 +43,7 @@ It needs a UTF-8 terminal of at least 80×24.
 | h | Hint |
 | n | New party with another puzzle, a level up if you've won |
 | ? | Explain the habits and the marks, and then with w, the watchers |
-| q | Quit |
+| q | Quit. In the help, it only goes back to the party |
 
 For a first win, run `tmp/main --party 1` and stop the music on beats 3, 5, 7 and 10.
 
@@ -94,12 +94,18 @@ each watcher still has a plan to spoil.
 - Chosen music replaces a party's lengths and nothing else. It never changes how a child passes or
   what a watcher notices. No command changes the choice, and each new party has those lengths.
 - Music is refused for a party only if it leaves no win, or a watcher with no plan to spoil. The
-  search for another party never passes over one that suits the music.
+  search for a random first party never passes over one that suits the music.
+- `n` never gives the puzzle that you're leaving: the same two habits in each seat, the same watchers
+  and the same lengths. It passes over no other party of the new party's level that suits the music.
+  Whenever it skips a number, there's a message.
+- While `n` is looking for a party, no command changes anything.
 
 The proofs are about the game's state. These parts of the rules above are only tested:
 - What's drawn, the words of a hint, and which key makes which edit.
 - Reading the options, and using them to choose your first party.
-- That `n` does go on to a new party, and at the right level and number.
+- That `n`'s search ends, that it's at the right level, and that its message says what it skipped.
+  Those are compared with a plain walk through the numbers. slow/every_music.stet shows that there's
+  always another puzzle to find.
 - Each level's numbers, such as how many children it has and how many solutions it allows. The
   proofs take them from the program's own table.
 
@@ -114,10 +120,14 @@ The proofs are about the game's state. These parts of the rules above are only t
   notice, the timeline, the commentary and the win. That is what ties the words on a card to the
   habit or the watcher's rule that's proved.
 - That nothing changes while the window is too small, whatever keys are pressed.
+- That a key in the help only goes back to the party, whatever the key, apart from `w` on the first
+  page, Ctrl-C, Ctrl-Z and Ctrl-L.
+- That `n` answers within a second, that you can quit as quickly while it looks, and that no key is
+  saved up for the new party. test/long_search.py tries level 6's longest searches by the real clock.
 - That the title shows the chosen lengths, and the rest of the screen follows them. The model player
   reads them from the title, with any music at levels 1 to 4, and with examples at levels 5 and 6.
 - Reading `--music`, and the words of each refusal, by examples.
-- The words of a hint, playing by itself, and going on to a new party, mostly by examples.
+- The words of a hint, playing by itself, and giving up a plan, mostly by examples.
 - The help's page about the watchers, by examples.
 - The colours of the children, of treats and of mistakes, by examples. Nothing checks the others.
 - Each level's numbers and habits, the permitted lengths of music, and that every party has a child
