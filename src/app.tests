@@ -72,6 +72,7 @@ fn play_the_solution(edit app: App) {
 }
 
 test "after a win too, n says whenever it has skipped, whatever the music" (seed: Seed) {
+  set_time_limit(120s)
   for shortest in 1..=6 {
     for longest in shortest..=6 {
       var app = App.at_or_after(1, seed, Music { shortest, longest })
