@@ -239,6 +239,18 @@ test "a win is announced" {
   expect screen_after(">>> >> >> >>> ").contains("nobody suspects a thing")
 }
 
+test "a child who unwraps every layer gets each treat in turn, and the others cry" {
+  var app = App.new(1, 1)
+  for treat in ["a toffee", "a whistle", "a yo-yo", "a sticker"] {
+    expect press(edit app, ">> ").contains("Stop! Cai unwraps {treat}.")
+  }
+
+  screen = press(edit app, "")
+  expect app.game.plan.stops == [2, 4, 6, 8] and screen.contains("★×4")
+  expect reading.read_cards(screen).map(card => "{card.name} {card.face} {card.treats}")
+    == ["Arlo (T_T) 0", "Ben (T_T) 0", "Cai (^O^) 4", "Dev (T_T) 0"]
+}
+
 test "a watcher's card shows a noticed stop until she steps back" {
   noticed = watched_screen_after([:gran, :auntie], ">>> >> >> ")
   expect noticed.contains("Gran (-_-) notices") and noticed.contains("Auntie (O_O) NOTICED!")
@@ -327,6 +339,20 @@ test "any key pauses" {
   expect app_after_waiting(">\r" + each("\r", " ", "h"), 20).game.playhead == 1
 }
 
+test "the help pauses playing, which stays paused until Enter" {
+  var app = App.new(1, 1), session = ui.Session.new((80, 24))
+  for (keys, tenths, playhead) in [(">\r?", 20, 1), (" ", 20, 1), ("\r", 100, 4)] {
+    session.send_keys(with_arrows(keys))
+    for _ in 0..=tenths {
+      _ = render(edit session, edit app)
+      session.advance(100ms)
+    }
+
+    expect app.game.playhead == playhead and app.game.plan.stops.is_empty()
+    expect not app.is_playing
+  }
+}
+
 test "Enter at the end plays it all again" {
   expect app_after_waiting(">>> >> >> >>> \r", 7).game.playhead == 1
   expect app_after_waiting(">>> >> >> >>> \r", 100).game.is_won()
@@ -337,11 +363,27 @@ test "a win is celebrated, and n then goes up a level" {
   expect screen_after(">>> >> >> >>> n").contains("level 2, party 2")
 }
 
+test "a win that she has rewound isn't celebrated, but n still goes up a level without asking" {
+  rewound = stops_on([3, 5, 7, 10]) + "r"
+  expect not screen_after(rewound).contains("HOORAY!")
+  expect screen_after("{rewound}n").contains("level 2, party 2 ")
+}
+
 test "n asks before it throws away a plan" {
   expect screen_after("n").contains("level 1, party 2")
   expect screen_after(">> n").contains("Press n again")
   expect screen_after(">> n>n").contains("level 1, party 1")
   expect screen_after(">> nn").contains("level 1, party 2")
+}
+
+test "after a look at the help, n warns her afresh" {
+  warning = "Press n again to give up this plan and go to a new party."
+  var app = App.new(1, 1)
+  warned = press(edit app, stops_on([2, 4, 6, 8]) + "n")
+  expect warned.contains(warning)
+  expect not press(edit app, "? ").contains(warning)
+  expect press(edit app, "n") == warned
+  expect press(edit app, "n").contains("level 1, party 2 ")
 }
 
 test "the last party of the last level leads to the first of that level" {
@@ -611,6 +653,19 @@ test "n skips the parties that don't suit the music, and says so" {
   expect screen.contains("Skipped on to party 4, the next that suits this music.")
 }
 
+test "n says that it skipped when it goes round past the last number" {
+  expect arrival_after(9988, music_of("3-3"), "n")
+    == (13, "Skipped on to party 13, the next that suits this music.")
+}
+
+test "after a win at the last level, n keeps the level and the music, with nothing to explain" {
+  screen = screen_with_music(6, "2-5", stops_on([5, 8, 12, 14, 17, 21, 23, 25]) + "n")
+  expect screen.contains("level 6, party 2 ") and screen.contains("Stop every 2 to 5 beats")
+
+  var by_number = App.new(6, 2, music_of("2-5"))
+  expect screen == press(edit by_number, "")
+}
+
 test "after a win, n stays at the level if no party above suits the music" {
   screen = screen_with_music(1, "1-1", stops_on([1, 2, 3, 4]) + "n")
   expect screen.contains("level 1, party 5 ") and screen.contains("Stop every beat")
@@ -655,6 +710,21 @@ test "no key but q does anything while the game looks for a party, or is saved u
   notice = "Skipped on to party 874, the next that suits this music."
   expect app == App { ..App.new(6, 874, music_of("3-4")), notice }
   expect not session.has_quit() and session.next_timeout() is none
+}
+
+test "a search after a win goes up a level, and says that it skipped until the next key" {
+  skipped = "Skipped on to party 45, the next that suits this music."
+  var app = App.new(5, 3, music_of("2-3")), session = ui.Session.new((80, 24))
+  expect press(edit app, stops_on([3, 5, 8, 10, 13, 16, 19])).contains("HOORAY!")
+
+  session.send_keys("n")
+  while render(edit session, edit app).contains(looking) {
+    session.advance(session.next_timeout() else panic("the search has stalled"))
+  }
+
+  screen = press(edit app, "")
+  expect screen.contains("level 6, party 45 ") and screen.contains(skipped)
+  expect not press(edit app, ">").contains(skipped)
 }
 
 test "q quits while the game looks for a party, even after ?" {

@@ -93,6 +93,15 @@ with Game(6, 4900, "3-4") as game:
     game.press("q")
     game.check_it_ends(0)
 
+# Ctrl-L draws the whole screen again, and the search goes on.
+with Game(6, 4900, "3-4") as game:
+    game.start_looking()
+    game.output = b""
+    game.press(REDRAW)
+    game.wait_for("level 6, party 4900", within=1)
+    game.wait_for(LOOKING, within=1)
+    game.wait_for("Skipped on to party 5729, the next that suits this music.", within=60)
+
 # For each music of two lengths, these parties are followed by the longest search.
 for party, music in [(56, "1-2"), (8058, "2-3"), (4900, "3-4"), (5000, "4-5"), (3927, "5-6")]:
     with Game(6, party, music) as game:
