@@ -1,4 +1,6 @@
 // The state of the interface, and what the player can do to it.
+part next_party
+
 import ./game { Game, Nudge, Refusal }
 import ./help
 import ./hint
@@ -14,17 +16,19 @@ pub data App {
   game: Game,
   // The lengths that she has chosen for every party of this run.
   music: Music? = none,
+  activity: Activity = :planning,
   // An answer to the last command, which is shown until the next.
   notice: Text? = none,
-  is_playing: Bool = false,
-  help_page: help.Page? = none,
-  // She has just asked for a new party, and been warned that her plan would be lost.
-  is_leaving: Bool = false,
-  // She has left this party, and is waiting for the next.
-  search: Search? = none,
-  // The search is over, and its party is about to be shown.
-  is_arriving: Bool = false,
 }
+
+// What she's doing. The last three are the stages of n, which next_party.stet takes her through.
+pub type Activity =
+  | planning
+  | playing  // The party plays by itself.
+  | reading_help(help.Page)
+  | warned  // She has pressed n, and been told that her plan would be lost.
+  | searching(Search)
+  | arriving(Search)  // The search has its party, which is about to be shown.
 
 pub type Command =
   | step_forward
@@ -40,21 +44,9 @@ pub type Command =
   | new_party
   | help
 
-// The party's lengths are the ones that she chose, or its own if she chose none. Any search is for
-// a party to follow this one, with the same choice.
+// The party is the one that her level and number stand for, with any music that she chose.
 spec fn App.is_as_chosen(self) -> Bool {
   @game.puzzle.party == puzzle.party_numbered(@level, @seed, @music)
-    and if @search is some(search) {
-      search.music == @music
-        and search.leaving == @game.puzzle.party
-        and search.start == seed_after(@seed)
-    }
-}
-
-// She has another puzzle, and a notice unless its number is the very next.
-spec fn App.has_moved_on_from(self, left: App) -> Bool {
-  not @game.puzzle.party.is_same_puzzle(left.game.puzzle.party)
-    and (@seed == left.seed + 1 or (left.seed, @seed) == (9999, 1) or @notice is not none)
 }
 
 // Fails if the party doesn't suit the music.
@@ -95,17 +87,20 @@ pub fn App.obey(edit self, command: Command) {
 
   // Her choice of music lasts for the run, and never leads to a party that it spoils.
   claim @music == old @music
-  claim if (old self).is_as_chosen() { @is_as_chosen() }
+  claim if (old self).is_as_chosen() and (old self).any_search_follows_on() {
+    @is_as_chosen() and @any_search_follows_on()
+  }
+
   claim if puzzle.is_fit_to_offer(old @game.puzzle.party) {
     puzzle.is_fit_to_offer(@game.puzzle.party)
   }
 
   // No command does anything during a search.
-  claim if old @search is not none { self == old self }
+  claim if (old self).is_between_parties() { self == old self }
 
   // n asks first, or leaves a search under way, or gives her another puzzle at once.
   claim if command is :new_party {
-    if @is_leaving or @search is not none {
+    if @activity is :warned or @is_between_parties() {
       @game == old @game
     } else {
       @has_moved_on_from(old self)
@@ -129,12 +124,21 @@ pub fn App.obey(edit self, command: Command) {
     playback.the_past_never_changes(party, @game.plan, old @game.plan, beat, beat, beat)
   }
 
-  if @search is not none { return }
+  if @is_between_parties() { return }
 
+  // Any command ends what she was doing.
+  interrupted = replace(edit @activity, :planning)
   @notice = none
-  if command is not :play_or_pause { @is_playing = false }
-  if command is not :new_party { @is_leaving = false }
-  @carry_out(command) catch refusal { @notice = refusal_words(refusal) }
+  @carry_out(command, interrupted) catch refusal { @notice = refusal_words(refusal) }
+}
+
+// What the game has to tell her, in place of its remark on how the party is going.
+pub fn App.message(self) -> Text? {
+  match @activity {
+    :planning | :playing | :reading_help(_) => @notice
+    :warned => "Press n again to give up this plan and go to a new party."
+    :searching(_) | :arriving(_) => "Looking for a party that suits this music…"
+  }
 }
 
 table refusal_words(refusal: Refusal) -> Str {
@@ -144,7 +148,7 @@ table refusal_words(refusal: Refusal) -> Str {
   :no_room           => "There's no room to move that stop any further."
 }
 
-fn App.carry_out(edit self, command: Command) {
+fn App.carry_out(edit self, command: Command, interrupted: Activity) {
   match command {
     :step_forward => @game.seek(@game.playhead + 1)
     :step_back => @game.seek(@game.playhead - 1)
@@ -155,9 +159,10 @@ fn App.carry_out(edit self, command: Command) {
     :nudge(nudge) => @game.nudge_stop(nudge)
     :clear => @game.clear_from_playhead()
     :hint => @notice = hint.words(@game.puzzle, @game.plan, @game.playhead)
-    :play_or_pause => @play_or_pause()
+    :play_or_pause => if interrupted is not :playing { @start_playing() }
+    :new_party if interrupted is not :warned and @has_plan_to_lose() => @activity = :warned
     :new_party => @leave_party()
-    :help => @help_page = :basics
+    :help => @activity = :reading_help(:basics)
   }
 }
 
@@ -166,9 +171,9 @@ fn App.has_more_to_play(self) -> Bool {
   @game.playhead < min(@game.end(), @game.plan.end() + @game.puzzle.party.longest)
 }
 
-fn App.play_or_pause(edit self) {
-  @is_playing = not @is_playing
-  if @is_playing and not @has_more_to_play() { @game.seek(0) }
+fn App.start_playing(edit self) {
+  @activity = :playing
+  if not @has_more_to_play() { @game.seek(0) }
 }
 
 // How long the beat at the playhead stays on the screen. A stop leaves time for the unwrapping.
@@ -181,64 +186,5 @@ pub fn App.play_beat(edit self) {
   claim @music == old @music
 
   @game.seek(@game.playhead + 1)
-  @is_playing = @has_more_to_play()
-}
-
-// A win leads to the next level, and giving up to another party at the same one.
-fn App.earned_level(self) -> Level {
-  has_won = playback.wins(@game.puzzle.party, @game.plan)
-  if has_won and @level < last_level { @level + 1 } else { @level }
-}
-
-fn App.leave_party(edit self) {
-  has_won = playback.wins(@game.puzzle.party, @game.plan)
-  if not has_won and not @game.plan.stops.is_empty() and not @is_leaving {
-    @is_leaving = true
-    @notice = "Press n again to give up this plan and go to a new party."
-    return
-  }
-
-  earned = @earned_level()
-  must_stay = @music is some(chosen) and puzzle.shuts_out_level(earned, chosen)
-  level = if must_stay { @level } else { earned }
-  var search = Search.new(level, seed_after(@seed), @music, @game.puzzle.party)
-
-  // Most searches take only one step, and then she needn't wait at all.
-  search.step()
-  @search = search
-  @notice = "Looking for a party that suits this music…"
-  if search.found is not none { @arrive() }
-}
-
-// The step that finds a party doesn't set `is_arriving` itself. A timer counts from the start of
-// the event that sets it, so that step would use up the view's pause before the arrival.
-pub fn App.keep_looking(edit self) {
-  claim self == App { ..old self, search: @search, is_arriving: @is_arriving }
-  claim if (old self).is_as_chosen() { @is_as_chosen() }
-
-  edit search = @search else panic("there's no search")
-  if search.found is none { search.step() } else { @is_arriving = true }
-}
-
-pub fn App.arrive(edit self) {
-  claim @music == old @music and puzzle.is_fit_to_offer(@game.puzzle.party)
-  claim if (old self).is_as_chosen() { @is_as_chosen() and @has_moved_on_from(old self) }
-
-  search = @search else panic("there's no search")
-  game = Game.new(search.found else panic("no party has been found"))
-  notice = arrival_words(search, @earned_level())
-  self = App { level: search.level, seed: search.seed, music: @music, game, notice }
-}
-
-fn arrival_words(search: Search, earned: Level) -> Text? {
-  shut_out = "No party at level {earned} suits this music"
-  if search.seed == search.start {
-    if search.level == earned { return none }
-    return "{shut_out}, so here's another at level {search.level}."
-  }
-
-  skipped = "Skipped on to party {search.seed}"
-  if search.level != earned { return "{shut_out}. {skipped} at level {search.level}." }
-  if search.has_passed_repeat { return "{skipped}, so as not to repeat the same puzzle." }
-  "{skipped}, the next that suits this music."
+  if not @has_more_to_play() { @activity = :planning }
 }

@@ -38,8 +38,8 @@ fn check_next_party(edit app: App, level: Level) {
 
   expected = App { ..App.new(level, seed, app.music), notice }
   app.obey(:new_party)
-  while app.search is not none {
-    if app.is_arriving { app.arrive() } else { app.keep_looking() }
+  while app.is_between_parties() {
+    if app.activity is :arriving(_) { app.arrive() } else { app.keep_looking() }
   }
 
   expect (app.seed, app.notice) == (expected.seed, expected.notice)

@@ -3,12 +3,12 @@ import ./music { Music }
 import ./party { Party }
 import ./puzzle { Level, Puzzle, Seed, is_fit_to_offer, party_numbered, places_after, seed_after }
 
-// It goes round the numbers until one suits the music and isn't the puzzle that she's leaving.
+// It goes round the numbers until one suits the music and isn't the puzzle of the `previous` party.
 // slow/every_music.stet shows that there's always one, unless the music shuts out the level.
 pub type Search {
   pub readonly level: Level,
   pub readonly music: Music?,
-  pub readonly leaving: Party,
+  pub readonly previous: Party,
   pub readonly start: Seed,
   // The number that was found, or else the next to try.
   pub readonly seed: Seed,
@@ -16,22 +16,22 @@ pub type Search {
   pub readonly has_passed_repeat: Bool = false,
 }
   claim if @found is some(made) {
-    made.party == party_numbered(@level, @seed, @music) and is_wanted(made.party, @leaving)
+    made.party == party_numbered(@level, @seed, @music) and is_wanted(made.party, @previous)
   }
 
   // No party that she could have had is passed over.
   claim every passed: Seed {
     if places_after(@start, passed) < places_after(@start, @seed) {
-      not is_wanted(party_numbered(@level, passed, @music), @leaving)
+      not is_wanted(party_numbered(@level, passed, @music), @previous)
     }
   }
 
-spec fn is_wanted(party: Party, leaving: Party) -> Bool {
-  is_fit_to_offer(party) and not party.is_same_puzzle(leaving)
+spec fn is_wanted(party: Party, previous: Party) -> Bool {
+  is_fit_to_offer(party) and not party.is_same_puzzle(previous)
 }
 
-pub fn Search.new(level: Level, start: Seed, music: Music?, leaving: Party) -> Search {
-  Search { level, music, leaving, start, seed: start }
+pub fn Search.new(level: Level, start: Seed, music: Music?, previous: Party) -> Search {
+  Search { level, music, previous, start, seed: start }
 }
 
 // A step takes about a fortieth of a second, and a higher level's parties take longer to make.
@@ -58,7 +58,7 @@ fn Search.try_number(edit self) {
     return
   }
 
-  if made.party.is_same_puzzle(@leaving) {
+  if made.party.is_same_puzzle(@previous) {
     @has_passed_repeat = true
     @seed = seed_after(@seed)
   } else {

@@ -45,23 +45,27 @@ fn ask_for_room() {
 
 fn show_party(edit app: App) {
   ui.canvas((edit screen) => draw_screen(edit screen, app))
-  if app.help_page is not none { turn_or_close_help(edit app) }
+  if app.activity is :reading_help(_) { turn_or_close_help(edit app) }
   for (key, command) in bindings {
     if ui.is_pressed(key) { app.obey(command) }
   }
 
-  // The timer is named after the beat, so that each beat gets its own full time.
-  if app.is_playing and ui.after("beat {app.game.playhead}", app.beat_time()) { app.play_beat() }
-  if app.search is not none { look_for_party(edit app) }
+  run_timers(edit app)
 }
 
-// The event loop runs an overdue timer before it reads keys. So a party that's been found waits for
-// a moment, or it would get the keys that were pressed during the search's last step.
-fn look_for_party(edit app: App) {
-  if app.is_arriving {
-    if ui.after("arrival", 20ms) { app.arrive() }
-  } else if ui.every("search", 1ms) {
-    app.keep_looking()
+fn run_timers(edit app: App) {
+  match app.activity {
+    :planning | :reading_help(_) | :warned => {}
+
+    // The timer is named after the beat, so that each beat gets its own full time.
+    :playing => if ui.after("beat {app.game.playhead}", app.beat_time()) { app.play_beat() }
+    :searching(_) => if ui.every("search", 1ms) { app.keep_looking() }
+
+    // The event loop runs an overdue timer before it reads keys. So a party that's been found waits
+    // for a moment, or it would get the keys that were pressed during the search's last step. That
+    // wait begins a tick after the last step, which would otherwise use it up, because a timer
+    // counts from the start of the event that sets it.
+    :arriving(_) => if ui.after("arrival", 20ms) { app.arrive() }
   }
 }
 
@@ -70,8 +74,8 @@ fn turn_or_close_help(edit app: App) {
   ui.intercept_keys(event => {
     // The event loop interrupts, suspends and redraws at these.
     if event is :key(:char('c' | 'z' | 'l'), :ctrl) { return false }
-    turns_page = app.help_page == :basics and event is :key(:char('w'), :plain)
-    app.help_page = if turns_page { :watchers } else { none }
+    turns_page = app.activity is :reading_help(:basics) and event is :key(:char('w'), :plain)
+    app.activity = if turns_page { :reading_help(:watchers) } else { :planning }
     true
   })
 }
@@ -79,7 +83,7 @@ fn turn_or_close_help(edit app: App) {
 fn draw_screen(edit screen: Frame, app: App) {
   var frame = Frame.new((stage.columns, stage.rows))
   draw_title(edit frame, app)
-  if app.help_page is some(page) {
+  if app.activity is :reading_help(page) {
     help.draw_page(edit frame, page)
   } else {
     circle.draw(edit frame, app.game)
@@ -107,7 +111,7 @@ fn length_words(shortest: Int, longest: Int) -> Text {
 
 fn draw_commentary(edit frame: Frame, app: App) {
   frame.put(1, 21, commentary.event(app.game), stage.strong)
-  if app.notice is some(notice) { return frame.put(1, 22, notice, stage.notice) }
+  if app.message() is some(message) { return frame.put(1, 22, message, stage.notice) }
 
   remark = commentary.outlook(app.game)
   style = match remark.mood {

@@ -112,7 +112,7 @@ test "playing carries on once the window is large enough again" {
     _ = render(edit session, edit app)
   }
 
-  expect app.game.playhead == 2 and app.is_playing
+  expect app.game.playhead == 2 and app.activity is :playing
 }
 
 test "a large window shows the same party, in its middle" {
@@ -170,7 +170,7 @@ test "a watcher who has noticed is red" {
 test "playing stops for the lengths alone, and goes on past a beat that Gran would notice" {
   var app = App { level: 1, seed: 1, game: Game.new(puzzle_of(first_party([:gran]))) }
   _ = press(edit app, ">>> >>> \r")
-  while app.is_playing { app.play_beat() }
+  while app.activity is :playing { app.play_beat() }
   expect app.game.playhead == 10
 }
 
@@ -332,7 +332,7 @@ test "Enter plays the party, and lingers on each stop" {
 
 test "playing pauses before the music gets suspiciously long" {
   app = app_after_waiting(">>> r\r", 100)
-  expect app.game.playhead == 7 and not app.is_playing
+  expect app.game.playhead == 7 and app.activity is :planning
 }
 
 test "any key pauses" {
@@ -349,7 +349,7 @@ test "the help pauses playing, which stays paused until Enter" {
     }
 
     expect app.game.playhead == playhead and app.game.plan.stops.is_empty()
-    expect not app.is_playing
+    expect app.activity is not :playing
   }
 }
 
@@ -455,9 +455,9 @@ fn check_key_leaves_the_help(key: Key, mods: Mods) {
   _ = press(edit app, ">> ")
   var expected = copy app
   if mods is :ctrl and key is :char('c' | 'z' | 'l') {
-    expected.help_page = if opening == "?" { :basics } else { :watchers }
+    expected.activity = :reading_help(if opening == "?" { :basics } else { :watchers })
   } else if opening == "?" and key == :char('w') and mods is :plain {
-    expected.help_page = :watchers
+    expected.activity = :reading_help(:watchers)
   }
 
   session.send_keys(opening)
@@ -500,7 +500,7 @@ test "no keys break the screen, or cut a sentence short" (
   for choice in choices.first_items(60) {
     screen = press(edit app, keys[choice % keys.size])
     expect screen.contains("▲") and screen.contains(commentary.event(app.game))
-    expect screen.contains(app.notice else commentary.outlook(app.game).text)
+    expect screen.contains(app.message() else commentary.outlook(app.game).text)
   }
 }
 
@@ -608,7 +608,7 @@ test "narrower music decides the marks, the commentary, the hints and the win" {
 test "playing pauses at the longest chosen length" {
   var app = App.new(1, 1, music_of("2-3"))
   _ = press(edit app, "\r")
-  while app.is_playing { app.play_beat() }
+  while app.activity is :playing { app.play_beat() }
   expect app.game.playhead == 3
 }
 
