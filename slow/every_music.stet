@@ -2,10 +2,11 @@
 // second, and that a level has at least two different puzzles for any music, so that n always finds
 // one. The exception is a level with watchers and music of one length, which has none.
 import /src/hint
+import /src/levels { last_level, last_seed }
 import /src/music { Music }
 import /src/party { Party }
 import /src/plan { Plan }
-import /src/puzzle { Puzzle, last_level, last_seed }
+import /src/puzzle { Puzzle }
 
 fn check_music(level: Int, puzzles: [Puzzle], music: Music) {
   var suited = List<Party>(), slowest = 0s

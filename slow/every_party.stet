@@ -1,6 +1,7 @@
 // Generates every party that the game can offer, which shows that the search always ends, and
 // within a second.
-import /src/puzzle { Puzzle, last_level, last_seed }
+import /src/levels { last_level, last_seed }
+import /src/puzzle { Puzzle }
 
 fn main() {
   for level in 1..=last_level {

@@ -4,10 +4,11 @@ part next_party
 import ./game { Game, Nudge, Refusal }
 import ./help
 import ./hint
+import ./levels { Level, Seed, last_level, seed_after }
 import ./music { Music }
 import ./plan { Beat }
 import ./playback
-import ./puzzle { Level, Puzzle, Seed, last_level, seed_after }
+import ./puzzle { Puzzle }
 import ./search { Search }
 
 pub data App {

@@ -3,8 +3,9 @@
 import extra/term_ui as ui
 import ./app { App }
 import ./game { Game }
+import ./levels { Level, Seed }
 import ./music { Music }
-import ./puzzle { Level, Seed, puzzle_of }
+import ./puzzle { puzzle_of }
 import ./reading { HelpEntry, ReadCard, ReadParcel, ReadWatcher }
 import ./samples { first_party, music_of }
 import ./view

@@ -1,4 +1,4 @@
-import ./puzzle { Level, Seed }
+import ./levels { Level, Seed }
 
 // This party has four children, and music of 2 to 4 beats.
 fn game_with(stops: [Beat]) -> Game {

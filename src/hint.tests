@@ -1,6 +1,7 @@
+import ./levels { Level, Seed }
 import ./music { Music }
 import ./plan { Beat }
-import ./puzzle { Level, Seed, puzzle_of }
+import ./puzzle { puzzle_of }
 import ./samples { first_party, plan_of }
 
 // This party is won at beats 3, 5, 7 and 10.

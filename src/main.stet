@@ -8,14 +8,14 @@ import system
 import terminal
 import extra/term_ui as ui
 import ./app { App }
+import ./levels
 import ./music { Music }
-import ./puzzle
 import ./view
 
 // Time the music so that every child unwraps a layer.
 data Options {
-  level: puzzle.Level = 1,  // how hard the party is
-  party: puzzle.Seed?,      // which party, in place of a random one
+  level: levels.Level = 1,  // how hard the party is
+  party: levels.Seed?,      // which party, in place of a random one
   music: Music?,            // how many beats the music may last, from 1 to 6, such as 2-5
 }
 
@@ -43,7 +43,7 @@ fn run_on_screen(edit app: App) -> ui.Ending {
 fn starting_app(options: Options) -> App {
   level = options.level
   seed = options.party else {
-    return App.at_or_after(level, 1 + Random.below(puzzle.last_seed), options.music)
+    return App.at_or_after(level, 1 + Random.below(levels.last_seed), options.music)
       else fail cli.invalid(
         "parcel",
         "no party at level {level} suits this --music. Allow more lengths",

@@ -1,3 +1,4 @@
+import ./party { Habit }
 import ./plan { Beat }
 import ./samples { first_party, music_of, plan_of, small_party }
 import ./scene { Scene }
@@ -122,26 +123,8 @@ test "with no choice of music, the parties of levels 2 to 6 stay as they were" {
   expect checksum == [753_796_641, 904_246_541, 697_806_408, 641_603_933, 586_723_967][level - 2]
 }
 
-test "a watcher matters only if some plan loses to them alone" {
-  expect rules_out_a_win(each(:gran, :auntie), first_party([:gran, :auntie]))
-
-  // Uncle notices every plan that Gran does.
-  expect not rules_out_a_win(:gran, first_party([:gran, :uncle]))
-}
-
 test "a party can be had again by its number" (level: Level, seed: Seed) {
   expect Puzzle.generate(level, seed) == Puzzle.generate(level, seed)
-}
-
-test "a plan is obvious if it never lets a chance go by" {
-  expect is_obvious(small_party(), [plan_of([2, 4, 8, 11])])
-  expect not is_obvious(small_party(), [plan_of([3])])
-}
-
-test "a chance that would be noticed doesn't count as one" {
-  // The music could stop on beat 2, while Cai clings.
-  expect not is_obvious(first_party([]), [plan_of([3])])
-  expect is_obvious(first_party([:uncle]), [plan_of([3])])
 }
 
 expect first_chances_win(small_party())

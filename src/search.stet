@@ -1,7 +1,8 @@
 // Looks for the next party a few numbers at a time, so that the game can answer keys in between.
+import ./levels { Level, Seed, places_after, seed_after }
 import ./music { Music }
 import ./party { Party }
-import ./puzzle { Level, Puzzle, Seed, is_fit_to_offer, party_numbered, places_after, seed_after }
+import ./puzzle { Puzzle, is_fit_to_offer, party_numbered }
 
 // It goes round the numbers until one suits the music and isn't the puzzle of the `previous` party.
 // slow/every_music.stet shows that there's always one, unless the music shuts out the level.

@@ -1,9 +1,10 @@
 // A Session runs the view with no terminal.
 import extra/tui { Color, Mods, Run }
 import ./game { Game }
+import ./levels { Level, Seed }
 import ./music { Music }
 import ./party { Watcher }
-import ./puzzle { Level, Seed, puzzle_of }
+import ./puzzle { puzzle_of }
 import ./reading
 import ./samples { first_party, music_of }
 
