@@ -9,7 +9,7 @@ import ./music { Music }
 import ./plan { Beat }
 import ./playback
 import ./puzzle { Puzzle }
-import ./search { Search }
+import ./search { Search, first_suitable }
 
 pub data App {
   level: Level,
@@ -52,9 +52,7 @@ spec fn App.is_as_chosen(self) -> Bool {
 
 // Fails if the party doesn't suit the music.
 pub fn App.new(level: Level, seed: Seed, music: Music? = none) -> App {
-  claim fails
-    == (music is some(chosen)
-      and not puzzle.is_fit_to_offer(Puzzle.generate(level, seed).party.with_music(chosen)))
+  claim fails == (music is not none and not puzzle.suits(level, seed, music))
   claim if succeeds {
     result.level == level and result.seed == seed and result.music == music
   }
@@ -68,7 +66,7 @@ pub fn App.new(level: Level, seed: Seed, music: Music? = none) -> App {
 
 // Begins at this party, or the next that suits the music. It's none if the level has no such party.
 pub fn App.at_or_after(level: Level, start: Seed, music: Music?) -> App? {
-  seed = try puzzle.first_suitable(level, start, music)
+  seed = try first_suitable(level, start, music)
   App.new(level, seed, music) catch _ { panic("the party that was found doesn't suit the music") }
 }
 

@@ -10,11 +10,6 @@ pub const last_seed: Seed = 9999
 
 pub fn seed_after(seed: Seed) -> Seed { seed % last_seed + 1 }
 
-// How far it is from one number on to another, going round past the last.
-pub spec fn places_after(start: Int, seed: Int) -> Int {
-  if seed >= start { seed - start } else { seed + last_seed - start }
-}
-
 pub data Recipe {
   headcount: Headcount,
   // The children can have this many of `habits_by_difficulty`.

@@ -3,7 +3,7 @@ part suitability
 
 import random
 import ./guests { draw_party, draw_watchers }
-import ./levels { Level, Seed, last_seed, places_after, recipe }
+import ./levels { Level, Seed, recipe }
 import ./music { Music }
 import ./party { Party, Watcher }
 import ./plan { Plan }

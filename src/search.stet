@@ -1,15 +1,17 @@
-// Looks for the next party a few numbers at a time, so that the game can answer keys in between.
-import ./levels { Level, Seed, places_after, seed_after }
+// Goes round a level's numbers for the next party to offer. n takes the search a step at a time, so
+// that the game can answer keys in between, and a random start runs it to its end.
+import ./levels { Level, Seed, last_seed, seed_after }
 import ./music { Music }
 import ./party { Party }
-import ./puzzle { Puzzle, is_fit_to_offer, party_numbered }
+import ./puzzle { Puzzle, is_fit_to_offer, party_numbered, shuts_out_level, suits }
 
-// It goes round the numbers until one suits the music and isn't the puzzle of the `previous` party.
+// It looks for a party that suits the music, and isn't the same puzzle as `previous`.
 // slow/every_music.stet shows that there's always one, unless the music shuts out the level.
 pub type Search {
   pub readonly level: Level,
   pub readonly music: Music?,
-  pub readonly previous: Party,
+  // The party that she's leaving, unless this is to be her first.
+  pub readonly previous: Party?,
   pub readonly start: Seed,
   // The number that was found, or else the next to try.
   pub readonly seed: Seed,
@@ -27,11 +29,16 @@ pub type Search {
     }
   }
 
-spec fn is_wanted(party: Party, previous: Party) -> Bool {
-  is_fit_to_offer(party) and not party.is_same_puzzle(previous)
+spec fn is_wanted(party: Party, previous: Party?) -> Bool {
+  is_fit_to_offer(party) and not (previous is some(left) and party.is_same_puzzle(left))
 }
 
-pub fn Search.new(level: Level, start: Seed, music: Music?, previous: Party) -> Search {
+// How far it is from one number on to another, going round past the last.
+spec fn places_after(start: Int, seed: Int) -> Int {
+  if seed >= start { seed - start } else { seed + last_seed - start }
+}
+
+pub fn Search.new(level: Level, start: Seed, music: Music?, previous: Party?) -> Search {
   Search { level, music, previous, start, seed: start }
 }
 
@@ -59,10 +66,34 @@ fn Search.try_number(edit self) {
     return
   }
 
-  if made.party.is_same_puzzle(@previous) {
+  if @previous is some(left) and made.party.is_same_puzzle(left) {
     @has_passed_repeat = true
     @seed = seed_after(@seed)
   } else {
     @found = made
+  }
+}
+
+// The first party that suits the music, counting on from `start` and round past the last number.
+pub fn first_suitable(level: Level, start: Seed, music: Music?) -> Seed? {
+  claim if music is none { result == start }
+  claim if music is not none and result is some(found) {
+    suits(level, found, music) and every seed: Seed {
+      if places_after(start, seed) < places_after(start, found) { not suits(level, seed, music) }
+    }
+  }
+
+  claim every seed: Seed {
+    if result is none and Puzzle.generate(level, seed) returns _ { not suits(level, seed, music) }
+  }
+
+  chosen = music else return start
+  if shuts_out_level(level, chosen) { return none }
+
+  var search = Search.new(level, start, music, previous: none)
+  loop {
+    search.try_number()
+    if search.found is not none { return search.seed }
+    if search.seed == start { return none }
   }
 }

@@ -33,67 +33,36 @@ pub fn Puzzle.with_music(self, music: Music) -> Puzzle {
   Puzzle { party, solution }
 }
 
+// The party that a level and a number stand for, with the chosen music or else its own.
 pub spec fn party_numbered(level: Level, seed: Seed, music: Music?) -> Party {
   own = Puzzle.generate(level, seed).party
   if music is some(chosen) { own.with_music(chosen) } else { own }
 }
 
-// The party that a level and a number stand for, with the chosen music or else its own.
+pub spec fn suits(level: Level, seed: Seed, music: Music?) -> Bool {
+  is_fit_to_offer(party_numbered(level, seed, music))
+}
+
+// Fails if the party doesn't suit the music.
 pub fn Puzzle.numbered(level: Level, seed: Seed, music: Music?) -> Puzzle {
-  spec own = Puzzle.generate(level, seed)
-  claim if music is none { succeeds and result == own }
-  claim if succeeds and music is some(chosen) { result.party == own.party.with_music(chosen) }
-  claim if succeeds { is_fit_to_offer(result.party) }
-  claim if music is some(chosen) { succeeds == is_fit_to_offer(own.party.with_music(chosen)) }
+  claim succeeds == suits(level, seed, music)
+  claim if succeeds { result.party == party_numbered(level, seed, music) }
+  claim if music is none { succeeds and result == Puzzle.generate(level, seed) }
 
   made = Puzzle.generate(level, seed)
   if music is some(chosen) { made.with_music(chosen) } else { made }
-}
-
-fn suits(level: Level, seed: Seed, music: Music) -> Bool {
-  claim result == is_fit_to_offer(Puzzle.generate(level, seed).party.with_music(music))
-
-  _ = Puzzle.generate(level, seed).with_music(music) catch _ { return false }
-  true
 }
 
 // One length allows only one plan, which can't both win and be ruled out by a watcher. Finding that
 // out party by party would take over a minute at the last level.
 pub fn shuts_out_level(level: Level, music: Music) -> Bool {
   claim every seed: Seed {
-    if result { not suits(level, seed, music) }
+    if result and Puzzle.generate(level, seed) returns _ { not suits(level, seed, music) }
   } by {
-    one_length_suits_no_watcher(Puzzle.generate(level, seed).party.with_music(music))
+    one_length_suits_no_watcher(party_numbered(level, seed, music))
   }
 
   music.shortest == music.longest and recipe(level).watcher_count > 0
-}
-
-// The first party that suits the music, counting on from `start` and round past the last number.
-pub fn first_suitable(level: Level, start: Seed, music: Music?) -> Seed? {
-  claim if music is none { result == start }
-  claim if music is some(chosen) and result is some(found) {
-    suits(level, found, chosen) and every seed: Seed {
-      if places_after(start, seed) < places_after(start, found) { not suits(level, seed, chosen) }
-    }
-  }
-
-  claim if music is some(chosen) and result is none {
-    every seed: Seed { not suits(level, seed, chosen) }
-  }
-
-  chosen = music else return start
-  if shuts_out_level(level, chosen) { return none }
-
-  for seed in start..last_seed + 1 {
-    if suits(level, seed, chosen) { return seed }
-  }
-
-  for seed in 1..start {
-    if suits(level, seed, chosen) { return seed }
-  }
-
-  none
 }
 
 proof fn one_length_suits_no_watcher(party: Party) {
