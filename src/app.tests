@@ -1,4 +1,5 @@
 // Compares n with a plain walk through the numbers.
+import ./driving { enter_solution }
 import ./party { Party }
 
 // All that makes a party the puzzle that it is.
@@ -64,20 +65,13 @@ test "a search of several steps goes round too" {
   expect app.seed == 22
 }
 
-fn play_the_solution(edit app: App) {
-  for stop in copy app.game.puzzle.solution.stops {
-    app.game.seek(stop)
-    app.obey(:toggle_stop)
-  }
-}
-
 test "after a win too, n says whenever it has skipped, whatever the music" (seed: Seed) {
   set_time_limit(120s)
   for shortest in 1..=6 {
     for longest in shortest..=6 {
       var app = App.at_or_after(1, seed, Music { shortest, longest })
         else panic("level 1 has parties for any music")
-      play_the_solution(edit app)
+      _ = enter_solution(edit app)
       check_next_party(edit app, if shortest == longest { 1 } else { 2 })
     }
   }

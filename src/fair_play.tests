@@ -1,20 +1,11 @@
 // A model of a player who knows only the help page. She reads the cards off the screen, and has to
 // be able to foresee everything that the game then shows.
-import extra/term_ui as ui
 import ./app { App }
-import ./game { Game }
+import ./driving { press, watched_app }
 import ./levels { Level, Seed }
 import ./music { Music }
-import ./puzzle { puzzle_of }
 import ./reading { HelpEntry, ReadCard, ReadParcel, ReadWatcher }
-import ./samples { first_party, music_of }
-import ./view
-
-fn press(edit app: App, keys: Str) -> Text {
-  var session = ui.Session.new((80, 24))
-  session.send_keys(keys)
-  session.render((edit provider) => with ui.View = edit provider { view.show(edit app) }).text()
-}
+import ./samples { music_of }
 
 // What she learns before the music starts.
 data Briefing {
@@ -394,6 +385,12 @@ fn play(edit app: App, lengths: [Int]) -> Player {
   player
 }
 
+fn play_solution(edit app: App) -> Player {
+  solution = copy app.game.puzzle.solution
+  lengths = List.filled_by(solution.stops.size, index => solution.music_length(index))
+  play(edit app, lengths)
+}
+
 type Length = Int where 1 <= it <= 4
 
 test "the cards on the screen foretell any party" (level: Level, seed: Seed, lengths: [Length; 8]) {
@@ -416,7 +413,7 @@ test "she foresees every screen as she rewinds and adjusts a plan" (
 
 // Watchers notice the most at a small party.
 test "the watchers' cards foretell which stops they notice" (lengths: [Length; 4]) {
-  var app = App { level: 1, seed: 1, game: Game.new(puzzle_of(first_party([:gran, :auntie]))) }
+  var app = watched_app([:gran, :auntie])
   _ = play(edit app, lengths.map(length => Int(length)))
 }
 
@@ -430,9 +427,7 @@ test "she foresees each action at both ends of the longest song" {
 
 fn wins_by_known_solution(level: Level, seed: Seed) -> Bool {
   var app = App.new(level, seed)
-  solution = copy app.game.puzzle.solution
-  lengths = List.filled_by(solution.stops.size, index => solution.music_length(index))
-  play(edit app, lengths).has_won()
+  play_solution(edit app).has_won()
 }
 
 test "the known solution wins by the cards on the screen" (level: Level, seed: Seed) {
@@ -447,9 +442,7 @@ test "she can foresee a win at every level" {
 // Plays the party's known solution, and then does these things. She knows the lengths only from the
 // title, which has to show the chosen ones.
 fn win_and_adjust(take app: App, music: Music, actions: [Action]) {
-  solution = copy app.game.puzzle.solution
-  lengths = List.filled_by(solution.stops.size, index => solution.music_length(index))
-  var player = play(edit app, lengths)
+  var player = play_solution(edit app)
   expect player.briefing.shortest == music.shortest and player.briefing.longest == music.longest
   expect player.has_won()
   for action in actions { player.act(edit app, action) }

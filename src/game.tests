@@ -1,8 +1,8 @@
 import ./levels { Level, Seed }
 
-// This party has four children, and music of 2 to 4 beats.
-fn game_with(stops: [Beat]) -> Game {
-  var game = Game.new(Puzzle.generate(1, 1))
+// The usual party here has four children, and music of 2 to 4 beats.
+fn game_with(stops: [Beat], made: Puzzle = Puzzle.generate(1, 1)) -> Game {
+  var game = Game.new(made)
   for stop in stops {
     game.seek(stop)
     game.toggle_stop()
@@ -64,13 +64,10 @@ test "a stop can't be pushed past the end of the song" {
 
 test "the known solution can be entered, and wins at its last stop" (level: Level, seed: Seed) {
   made = Puzzle.generate(level, seed)
-  var game = Game.new(made)
-  for stop in made.solution.stops {
-    expect not game.is_won()
-    game.seek(stop)
-    game.toggle_stop()
-  }
+  stops = made.solution.stops
+  for count in 0..stops.size { expect not game_with(stops[..count], made).is_won() }
 
+  var game = game_with(stops, made)
   expect game.is_won()
   game.seek(game.playhead - 1)
   expect not game.is_won()

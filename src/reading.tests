@@ -177,6 +177,17 @@ pub fn read_timeline(screen: Str) -> List<ReadBeat> {
   beats
 }
 
+pub fn beats_marked(screen: Str, mark: Str) -> List<Int> {
+  read_timeline(screen)
+    .filter(beat => beat.music == mark or beat.guide == mark)
+    .map(beat => beat.number else panic("a {mark} has no number"))
+}
+
+// The timeline's rows, with single spaces between their marks.
+pub fn timeline_rows(screen: Str) -> List<Text> {
+  screen.lines()[18..20].map(line => line.words().list().join(" "))
+}
+
 // The line that tells the beat, and the remark below it.
 pub fn read_commentary(screen: Str) -> (Text, Text) {
   lines = screen.lines()

@@ -1,41 +1,22 @@
-// A Session runs the view with no terminal.
 import extra/tui { Color, Mods, Run }
-import ./game { Game }
+import ./driving {
+  enter_solution, first_win, frame_after, keys_but_q, press, render, screen_after,
+  screen_with_music, stops_on, watched_app, watched_screen_after, with_arrows,
+}
 import ./levels { Level, Seed }
 import ./music { Music }
-import ./party { Watcher }
-import ./puzzle { puzzle_of }
-import ./reading
-import ./samples { first_party, music_of }
+import ./reading { beats_marked, timeline_rows }
+import ./samples { music_of }
 
-// In these tests, > and < stand for the right and left arrows.
-fn with_arrows(keys: Str) -> Text { keys.replace(">", "\x1b[C").replace("<", "\x1b[D") }
-
-// Types these keys, and returns the screen.
-fn press(edit app: App, keys: Str, size: (Int, Int) = (80, 24)) -> Text {
-  var session = ui.Session.new(size)
-  session.send_keys(with_arrows(keys))
-  session.render((edit provider) => with ui.View = edit provider { show(edit app) }).text()
-}
-
-// At this party Arlo throws, Ben and Cai cling, and Dev passes. It's won at beats 3, 5, 7 and 10.
-fn screen_after(keys: Str) -> Text {
-  var app = App.new(1, 1)
-  press(edit app, keys)
-}
-
-// The same children, with these watchers.
-fn watched_screen_after(watchers: [Watcher], keys: Str) -> Text {
-  var app = App { level: 1, seed: 1, game: Game.new(puzzle_of(first_party(watchers))) }
-  press(edit app, keys)
-}
+// Lets other tests press every key that has a command.
+pub const game_keys: List<Key> = bindings.map(binding => binding.0)
 
 test "a card shows both habits, and points to the one that applies" {
   start = screen_after("")
   expect start.contains("┏━ Arlo (*o*)") and start.contains("▸ throws to Cai")
   expect start.contains("  won: skips a child") and start.contains("Stop every 2 to 4 beats")
 
-  stopped = screen_after(">> ")
+  stopped = screen_after(stops_on([2]))
   expect stopped.contains("┏━ Cai (^O^) ━━━━━━ ★ ━┓") and stopped.contains("▸ won: skips a child")
 }
 
@@ -58,7 +39,7 @@ test "a small window gets a message in place of half a party" {
 
 test "a plan isn't cleared or given up while a small window hides it" {
   var app = App.new(1, 1)
-  before = press(edit app, ">>> >> ")
+  before = press(edit app, stops_on([3, 5]))
   _ = press(edit app, each("x", "nn", ">"), each((79, 24), (200, 1)))
   expect press(edit app, "") == before
 }
@@ -74,10 +55,6 @@ fn SmallWindow.size(self) -> (Int, Int) {
   }
 }
 
-fn render(edit session: ui.Session, edit app: App) -> Text {
-  session.render((edit provider) => with ui.View = edit provider { show(edit app) }).text()
-}
-
 test "no key and no wait changes anything while the window is too small" (
   window: SmallWindow,
   keys: [Key; 3],
@@ -85,15 +62,15 @@ test "no key and no wait changes anything while the window is too small" (
 ) {
   // She's planning, playing, reading the help, or being asked whether to give up.
   var app = App.new(1, 1), session = ui.Session.new((80, 24))
-  session.send_keys(with_arrows(">>> >> <" + each("", "\r", "?", "n")))
+  session.send_keys(with_arrows(stops_on([3, 5]) + "<" + each("", "\r", "?", "n")))
   screen = render(edit session, edit app)
   before = copy app
 
   // The real event loop draws as soon as the window changes.
   session.resize(window.size())
   _ = render(edit session, edit app)
-  for key in commands.map(choice => bindings[choice % bindings.size].0) + keys[..] {
-    if key != :char('q') { session.send_event(:key(key, :plain)) }
+  for key in keys_but_q(commands, keys) {
+    session.send_event(:key(key, :plain))
     session.advance(1s)
     _ = render(edit session, edit app)
     expect app == before
@@ -118,32 +95,24 @@ test "playing carries on once the window is large enough again" {
 
 test "a large window shows the same party, in its middle" {
   var app = App.new(1, 1)
-  lines = press(edit app, ">>> >", (100, 30)).lines()
-  expect lines[3..27].map(line => line.trim_prefix(" ".repeat(10))) == screen_after(">>> >").lines()
-}
-
-// The timeline's rows, with single spaces between their marks.
-fn timeline_rows(screen: Str) -> List<Text> {
-  screen.lines()[18..20].map(line => line.words().list().join(" "))
+  lines = press(edit app, stops_on([3]) + ">", (100, 30)).lines()
+  expect lines[3..27].map(line => line.trim_prefix(" ".repeat(10)))
+    == screen_after(stops_on([3]) + ">").lines()
 }
 
 test "the timeline shows who has the parcel, as far as she has planned or stepped" {
-  expect timeline_rows(screen_after(">>> >> r"))
+  expect timeline_rows(screen_after(stops_on([3, 5]) + "r"))
     == ["Parcel A C C D D A", "Music ├ ♪ ♪ ★ ♪ ★ · · · · · · · · · · ·"]
   expect timeline_rows(screen_after(">>"))[0] == "Parcel A C C"
 }
 
 test "the timeline marks a suspicious stop, and a second treat" {
-  expect timeline_rows(screen_after("> >>>>> "))[1].starts_with("Music ├ ! ♪ ♪ ♪ ♪ ! ·")
-  expect timeline_rows(screen_after(">> >> "))[1].starts_with("Music ├ ♪ ★ ♪ × ·")
+  expect timeline_rows(screen_after(stops_on([1, 6])))[1].starts_with("Music ├ ! ♪ ♪ ♪ ♪ ! ·")
+  expect timeline_rows(screen_after(stops_on([2, 4])))[1].starts_with("Music ├ ♪ ★ ♪ × ·")
 }
 
 // Types these keys, and returns the runs of one style that make up each row of the screen.
-fn runs_after(edit app: App, keys: Str) -> List<List<Run>> {
-  var session = ui.Session.new((80, 24))
-  session.send_keys(with_arrows(keys))
-  session.render((edit provider) => with ui.View = edit provider { show(edit app) }).runs()
-}
+fn runs_after(edit app: App, keys: Str) -> List<List<Run>> { frame_after(edit app, keys).runs() }
 
 // The colour of each place where this text appears in these rows.
 fn colors_of(rows: [List<Run>], text: Str) -> List<Color> {
@@ -152,32 +121,32 @@ fn colors_of(rows: [List<Run>], text: Str) -> List<Color> {
 
 test "a first treat is green, and each kind of mistake is red" {
   var app = App.new(1, 1)
-  rows = runs_after(edit app, ">> >> >>>>>> ")
+  rows = runs_after(edit app, stops_on([2, 4, 10]))
   music = rows[19..20]
   expect colors_of(music, "★") == [:green]
   expect colors_of(music, "×") == [:red] and colors_of(music, "!") == [:red]
   expect colors_of(music, "♪") == [:usual, :usual, :usual, :usual, :usual, :usual, :red]
   expect colors_of(rows, "★×") == [:red] and colors_of(rows, "a second treat") == [:red]
-  expect colors_of(runs_after(edit app, "rx>>> >> >> >>> "), "Every child has a treat") == [:green]
+  expect colors_of(runs_after(edit app, "rx" + first_win), "Every child has a treat") == [:green]
 }
 
 test "a watcher who has noticed is red" {
-  var app = App { level: 1, seed: 1, game: Game.new(puzzle_of(first_party([:gran]))) }
-  rows = runs_after(edit app, ">>> >>> >>> ")
+  var app = watched_app([:gran])
+  rows = runs_after(edit app, stops_on([3, 6, 9]))
   expect colors_of(rows, "NOTICED!") == [:red] and colors_of(rows, "Gran noticed") == [:red]
   expect colors_of(rows[19..20], "!") == [:red]
 }
 
 test "playing stops for the lengths alone, and goes on past a beat that Gran would notice" {
-  var app = App { level: 1, seed: 1, game: Game.new(puzzle_of(first_party([:gran]))) }
-  _ = press(edit app, ">>> >>> \r")
+  var app = watched_app([:gran])
+  _ = press(edit app, stops_on([3, 6]) + "\r")
   while app.activity is :playing { app.play_beat() }
   expect app.game.playhead == 10
 }
 
 test "each child has a colour of their own, on their card and on the timeline" {
   var app = App.new(6, 2), seen = List<Color>()
-  rows = runs_after(edit app, ">>> >>> >>>>> >>>>> >>>> >>>>> >>>>> >>>>> ")
+  rows = runs_after(edit app, stops_on([3, 6, 11, 16, 20, 25, 30, 35]))
 
   // The whole party doesn't fit on the timeline at once.
   initials = rows[18..19] + runs_after(edit app, "r")[18..19]
@@ -191,20 +160,20 @@ test "each child has a colour of their own, on their card and on the timeline" {
 }
 
 test "the permitted beats for the next stop are underlined" {
-  lines = screen_after(">>> ").lines()
+  lines = screen_after(stops_on([3])).lines()
   expect lines[17].starts_with(" Beat   0   1   2   3   4   5   6   7   8")
   expect lines[20].trim_end() == "                    ▲       ═════════"
 }
 
 test "the keys move, nudge and clear stops" {
-  expect screen_after(">> >> \x1b[A+\x1b[B") == screen_after(">>> >> ")
-  expect screen_after(">>> >> -") == screen_after(">>> > ")
-  expect screen_after(">> >> rx") == screen_after("")
+  expect screen_after(stops_on([2, 4]) + "\x1b[A+\x1b[B") == screen_after(stops_on([3, 5]))
+  expect screen_after(stops_on([3, 5]) + "-") == screen_after(stops_on([3, 4]))
+  expect screen_after(stops_on([2, 4]) + "rx") == screen_after("")
 }
 
 test "Home rewinds, and = is + without the shift key" {
-  expect screen_after(">> >\x1b[H") == screen_after(">> >r")
-  expect screen_after(">> =") == screen_after(">> +")
+  expect screen_after(stops_on([2]) + ">\x1b[H") == screen_after(stops_on([2]) + ">r")
+  expect screen_after(stops_on([2]) + "=") == screen_after(stops_on([2]) + "+")
 }
 
 test "a long timeline scrolls to keep the playhead in sight" {
@@ -218,26 +187,29 @@ test "the commentary tells each beat" {
   expect screen_after("").contains("It's Arlo's birthday, and the parcel has 4 layers")
   expect screen_after(">").contains("Arlo throws it across to Cai.")
   expect screen_after(">>").contains("Cai clings to the parcel.")
-  expect screen_after(">>> ").contains("Cai finally lets Dev have it. Stop! Dev unwraps a toffee.")
-  expect screen_after(">> >").contains("Cai reaches past a child to Arlo.")
+  expect screen_after(stops_on([3]))
+    .contains("Cai finally lets Dev have it. Stop! Dev unwraps a toffee.")
+  expect screen_after(stops_on([2]) + ">").contains("Cai reaches past a child to Arlo.")
 }
 
 test "the commentary says whether the music could stop here" {
   expect screen_after(">").contains("played for 1 beat. It's too soon to stop.")
   expect screen_after(">>").contains("Cai is waiting for a treat.")
-  expect screen_after(">> >>").contains("Cai already has a treat.")
+  expect screen_after(stops_on([2]) + ">>").contains("Cai already has a treat.")
   expect screen_after(">>>>>").contains("played for 5 beats. People are staring.")
 }
 
 test "the first mistake is named until she rewinds past it" {
-  expect screen_after("> >>>>> ").contains("Stop 1 looked suspicious: it came after only 1 beat.")
-  expect screen_after(">> >>>>> ").contains("Stop 2 looked suspicious: it took all of 5 beats.")
-  expect screen_after(">> >> >").contains("Stop 2 gave Cai a second treat")
-  expect not screen_after(">> >> <").contains("second treat")
+  expect screen_after(stops_on([1, 6]))
+    .contains("Stop 1 looked suspicious: it came after only 1 beat.")
+  expect screen_after(stops_on([2, 7]))
+    .contains("Stop 2 looked suspicious: it took all of 5 beats.")
+  expect screen_after(stops_on([2, 4]) + ">").contains("Stop 2 gave Cai a second treat")
+  expect not screen_after(stops_on([2, 4]) + "<").contains("second treat")
 }
 
 test "a win is announced" {
-  expect screen_after(">>> >> >> >>> ").contains("nobody suspects a thing")
+  expect screen_after(first_win).contains("nobody suspects a thing")
 }
 
 test "a child who unwraps every layer gets each treat in turn, and the others cry" {
@@ -253,52 +225,56 @@ test "a child who unwraps every layer gets each treat in turn, and the others cr
 }
 
 test "a watcher's card shows a noticed stop until she steps back" {
-  noticed = watched_screen_after([:gran, :auntie], ">>> >> >> ")
+  noticed = watched_screen_after([:gran, :auntie], stops_on([3, 5, 7]))
   expect noticed.contains("Gran (-_-) notices") and noticed.contains("Auntie (O_O) NOTICED!")
-  expect watched_screen_after([:gran, :auntie], ">>> >> >> <").contains("Auntie (-_-) notices")
+  expect watched_screen_after([:gran, :auntie], stops_on([3, 5, 7]) + "<")
+    .contains("Auntie (-_-) notices")
   expect reading.read_watchers(screen_after("")).is_empty()
 }
 
 test "a noticed stop is marked, and keeps a treat for everyone from being a win" {
-  screen = watched_screen_after([:gran], ">>> >>> >>> >> ")
+  screen = watched_screen_after([:gran], stops_on([3, 6, 9, 11]))
   expect timeline_rows(screen)[1] == "Music ├ ♪ ♪ ★ ♪ ♪ ★ ♪ ♪ ! ♪ ★"
   expect screen.count(" ★ ─╮") + screen.count(" ★ ━┓") == 4 and not screen.contains("HOORAY!")
   expect screen.contains("Plan spoiled! Gran noticed stop 3.")
-  expect watched_screen_after([:gran], ">>> >> >> >>> ").contains("HOORAY!")
-  expect screen_after(">>> >>> >>> >> ").contains("HOORAY!")
+  expect watched_screen_after([:gran], first_win).contains("HOORAY!")
+  expect screen_after(stops_on([3, 6, 9, 11])).contains("HOORAY!")
 }
 
 test "the commentary says who noticed and why, and names them until she rewinds past it" {
-  expect watched_screen_after([:gran], ">>> >>> >>> ").contains(" Gran noticed 3 equal stretches.")
-  expect watched_screen_after([:gran], ">>> >>> >>> >")
+  expect watched_screen_after([:gran], stops_on([3, 6, 9]))
+    .contains(" Gran noticed 3 equal stretches.")
+  expect watched_screen_after([:gran], stops_on([3, 6, 9]) + ">")
     .contains("Stop 3 looked suspicious to Gran.")
-  expect watched_screen_after([:gran], ">>> >>> >>> <").contains("Cai already has a treat.")
+  expect watched_screen_after([:gran], stops_on([3, 6, 9]) + "<")
+    .contains("Cai already has a treat.")
 }
 
 test "an earlier mistake doesn't hide what a watcher has just noticed" {
-  expect watched_screen_after([:gran], "> > > ").contains("Gran noticed 3 equal stretches.")
-  expect watched_screen_after([:gran], "> > > >").contains("Stop 1 looked suspicious: it came")
+  expect watched_screen_after([:gran], stops_on([1, 2, 3]))
+    .contains("Gran noticed 3 equal stretches.")
+  expect watched_screen_after([:gran], stops_on([1, 2, 3]) + ">")
+    .contains("Stop 1 looked suspicious: it came")
 }
 
 test "nothing below the circle warns of a watcher before the stop is made" {
-  keys = ">>> >>> " + each("", ">>>", ">>>>")
+  keys = stops_on([3, 6]) + each("", ">>>", ">>>>")
   expect watched_screen_after([:gran], keys).lines()[17..] == screen_after(keys).lines()[17..]
 }
 
 test "a refusal is explained until the next key" {
   expect screen_after(" ").contains("The music hasn't started yet.")
   expect screen_after(" >") == screen_after(">")
-  expect screen_after(">> >> >> >> < ").contains("Every layer already has a stop.")
+  expect screen_after(stops_on([2, 4, 6, 8]) + "< ").contains("Every layer already has a stop.")
 }
 
 test "h gives a hint" {
-  expect screen_after(">>> h").contains("Try stop 2 on beat 5.")
+  expect screen_after(stops_on([3]) + "h").contains("Try stop 2 on beat 5.")
 }
 
 test "the hint for a winning plan only says to watch it if there's more to see" {
-  win = stops_on([3, 5, 7, 10])
-  expect screen_after("{win}h").contains("Hint: this plan wins. Press n for a new party.")
-  expect screen_after("{win}<h").contains("Hint: this plan wins. Watch it to the end.")
+  expect screen_after(first_win + "h").contains("Hint: this plan wins. Press n for a new party.")
+  expect screen_after(first_win + "<h").contains("Hint: this plan wins. Watch it to the end.")
 }
 
 test "on each beat of any win, the hint suggests something that can be done" (
@@ -306,33 +282,36 @@ test "on each beat of any win, the hint suggests something that can be done" (
   seed: Seed,
 ) {
   var app = App.new(level, seed)
-  stops = app.game.puzzle.solution.stops.map(stop => Int(stop))
-  expect press(edit app, stops_on(stops) + "h").contains("wins. Press n for a new party.")
+  _ = enter_solution(edit app)
+  expect press(edit app, "h").contains("wins. Press n for a new party.")
   while app.game.playhead > 0 {
     expect press(edit app, "<h").contains("wins. Watch it to the end.")
   }
 }
 
-// Types these keys, lets this many tenths of a second pass, and returns the state.
-fn app_after_waiting(keys: Str, tenths: Int) -> App {
-  var app = App.new(1, 1), session = ui.Session.new((80, 24))
+// Types these keys, and lets this many tenths of a second pass.
+fn press_and_wait(edit session: ui.Session, edit app: App, keys: Str, tenths: Int) {
   session.send_keys(with_arrows(keys))
   for _ in 0..=tenths {
-    _ = session.render((edit provider) => with ui.View = edit provider { show(edit app) })
+    _ = render(edit session, edit app)
     session.advance(100ms)
   }
+}
 
+fn app_after_waiting(keys: Str, tenths: Int) -> App {
+  var app = App.new(1, 1), session = ui.Session.new((80, 24))
+  press_and_wait(edit session, edit app, keys, tenths)
   app
 }
 
 test "Enter plays the party, and lingers on each stop" {
-  expect app_after_waiting(">>> r\r", 21).game.playhead == 3
-  expect app_after_waiting(">>> r\r", 35).game.playhead == 3
-  expect app_after_waiting(">>> r\r", 36).game.playhead == 4
+  expect app_after_waiting(stops_on([3]) + "r\r", 21).game.playhead == 3
+  expect app_after_waiting(stops_on([3]) + "r\r", 35).game.playhead == 3
+  expect app_after_waiting(stops_on([3]) + "r\r", 36).game.playhead == 4
 }
 
 test "playing pauses before the music gets suspiciously long" {
-  app = app_after_waiting(">>> r\r", 100)
+  app = app_after_waiting(stops_on([3]) + "r\r", 100)
   expect app.game.playhead == 7 and app.activity is :planning
 }
 
@@ -343,38 +322,33 @@ test "any key pauses" {
 test "the help pauses playing, which stays paused until Enter" {
   var app = App.new(1, 1), session = ui.Session.new((80, 24))
   for (keys, tenths, playhead) in [(">\r?", 20, 1), (" ", 20, 1), ("\r", 100, 4)] {
-    session.send_keys(with_arrows(keys))
-    for _ in 0..=tenths {
-      _ = render(edit session, edit app)
-      session.advance(100ms)
-    }
-
+    press_and_wait(edit session, edit app, keys, tenths)
     expect app.game.playhead == playhead and app.game.plan.stops.is_empty()
     expect app.activity is not :playing
   }
 }
 
 test "Enter at the end plays it all again" {
-  expect app_after_waiting(">>> >> >> >>> \r", 7).game.playhead == 1
-  expect app_after_waiting(">>> >> >> >>> \r", 100).game.is_won()
+  expect app_after_waiting(first_win + "\r", 7).game.playhead == 1
+  expect app_after_waiting(first_win + "\r", 100).game.is_won()
 }
 
 test "a win is celebrated, and n then goes up a level" {
-  expect screen_after(">>> >> >> >>> ").contains("HOORAY!")
-  expect screen_after(">>> >> >> >>> n").contains("level 2, party 2")
+  expect screen_after(first_win).contains("HOORAY!")
+  expect screen_after(first_win + "n").contains("level 2, party 2")
 }
 
 test "a win that she has rewound isn't celebrated, but n still goes up a level without asking" {
-  rewound = stops_on([3, 5, 7, 10]) + "r"
+  rewound = first_win + "r"
   expect not screen_after(rewound).contains("HOORAY!")
   expect screen_after("{rewound}n").contains("level 2, party 2 ")
 }
 
 test "n asks before it throws away a plan" {
   expect screen_after("n").contains("level 1, party 2")
-  expect screen_after(">> n").contains("Press n again")
-  expect screen_after(">> n>n").contains("level 1, party 1")
-  expect screen_after(">> nn").contains("level 1, party 2")
+  expect screen_after(stops_on([2]) + "n").contains("Press n again")
+  expect screen_after(stops_on([2]) + "n>n").contains("level 1, party 1")
+  expect screen_after(stops_on([2]) + "nn").contains("level 1, party 2")
 }
 
 test "after a look at the help, n warns her afresh" {
@@ -389,12 +363,7 @@ test "after a look at the help, n warns her afresh" {
 
 test "the last party of the last level leads to the first of that level" {
   var app = App.new(6, 9999)
-  solution = copy app.game.puzzle.solution
-  for index in 0..8 {
-    _ = press(edit app, ">".repeat(solution.music_length(index)) + " ")
-  }
-
-  expect press(edit app, "").contains("HOORAY!")
+  expect enter_solution(edit app).contains("HOORAY!")
   expect press(edit app, "n").contains("level 6, party 1 ")
 }
 
@@ -453,7 +422,7 @@ test "q and Ctrl-A go back from the help to her plan, and only a further q quits
 fn check_key_leaves_the_help(key: Key, mods: Mods) {
   opening = each("?", "?w")
   var app = App.new(1, 1), session = ui.Session.new((80, 24))
-  _ = press(edit app, ">> ")
+  _ = press(edit app, stops_on([2]))
   var expected = copy app
   if mods is :ctrl and key is :char('c' | 'z' | 'l') {
     expected.activity = :reading_help(if opening == "?" { :basics } else { :watchers })
@@ -473,7 +442,7 @@ test "any key goes back from the help, and does nothing else" (key: Key, mods: M
 
 // A drawn key is seldom one that means something.
 test "each letter and each of the game's keys goes back from the help, and does nothing else" {
-  keys = List.filled_by(26, i => Key.char(Char(u8('a' + i)))) + bindings.map(binding => binding.0)
+  keys = List.filled_by(26, i => Key.char(Char(u8('a' + i)))) + game_keys
   check_key_leaves_the_help(each(keys), each(:plain, :ctrl, :alt))
 }
 
@@ -532,28 +501,6 @@ test "following the hints wins the first party of level 6, with every card whole
   expect not timeline_rows(screen)[1].contains("!")
 }
 
-// The keys that stop the music on these beats, starting from beat 0.
-fn stops_on(beats: [Int]) -> Text {
-  var keys = "", playhead = 0
-  for beat in beats {
-    keys.add(">".repeat(beat - playhead) + " ")
-    playhead = beat
-  }
-
-  keys
-}
-
-fn screen_with_music(level: Level, music: Str, keys: Str) -> Text {
-  var app = App.new(level, 1, music_of(music))
-  press(edit app, keys)
-}
-
-fn beats_marked(screen: Str, mark: Str) -> List<Int> {
-  reading.read_timeline(screen)
-    .filter(beat => beat.music == mark or beat.guide == mark)
-    .map(beat => beat.number else panic("a {mark} has no number"))
-}
-
 test "chosen music keeps the cards, and sets the title, the band and the timeline's length" {
   screen = screen_with_music(1, "2-5", "")
   expect screen.lines()[1..17] == screen_after("").lines()[1..17]
@@ -576,11 +523,8 @@ test "the title gives any music in plain English" {
 }
 
 test "wider music allows more wins" {
-  (music, keys) = each(
-    ("2-5", stops_on([2, 5, 7, 12])),
-    ("2-5", stops_on([3, 5, 7, 10])),
-    ("1-6", stops_on([1, 2, 3, 4])),
-  )
+  (music, keys) =
+    each(("2-5", stops_on([2, 5, 7, 12])), ("2-5", first_win), ("1-6", stops_on([1, 2, 3, 4])))
   expect screen_with_music(1, music, keys).contains("HOORAY!")
 
   unchosen = screen_after(stops_on([2, 5, 7, 12]))
@@ -597,7 +541,7 @@ test "choosing a party's own lengths changes no screen" (choices: List<u8>) {
 }
 
 test "narrower music decides the marks, the commentary, the hints and the win" {
-  expect screen_with_music(1, "2-3", stops_on([3, 5, 7, 10])).contains("HOORAY!")
+  expect screen_with_music(1, "2-3", first_win).contains("HOORAY!")
 
   late = stops_on([3, 5, 7, 11])
   expect beats_marked(screen_with_music(1, "2-3", late), "!") == [11]
@@ -636,7 +580,7 @@ test "at the last level, chosen music changes the hints and the wins, and Gran s
 }
 
 test "n carries the music on to the next level" {
-  keys = each(stops_on([2, 5, 7, 12]), stops_on([3, 5, 7, 10])) + "n"
+  keys = each(stops_on([2, 5, 7, 12]), first_win) + "n"
   screen = screen_with_music(1, "2-5", keys)
   expect screen.contains("level 2, party 2 ") and screen.contains("Stop every 2 to 5 beats")
   expect screen.contains("Gran (-_-)") and not screen.contains("Skipped")
@@ -644,12 +588,12 @@ test "n carries the music on to the next level" {
 }
 
 test "n carries the music on when she gives up, even if it was the party's own" {
-  screen = screen_with_music(2, "3-5", each("nnn", ">> nnnn"))
+  screen = screen_with_music(2, "3-5", each("nnn", stops_on([2]) + "nnnn"))
   expect screen.contains("level 2, party 4 ") and screen.contains("Stop every 3 to 5 beats")
 }
 
 test "n skips the parties that don't suit the music, and says so" {
-  screen = screen_with_music(1, "2-3", stops_on([3, 5, 7, 10]) + "n")
+  screen = screen_with_music(1, "2-3", first_win + "n")
   expect screen.contains("level 2, party 4 ") and screen.contains("Stop every 2 to 3 beats")
   expect screen.contains("Skipped on to party 4, the next that suits this music.")
 }
@@ -687,7 +631,7 @@ const looking = "Looking for a party that suits this music…"
 // The next party that suits this music is 874.
 fn start_looking(edit session: ui.Session) -> App {
   var app = App.new(6, 867, music_of("3-4"))
-  session.send_keys(with_arrows(">>> nn"))
+  session.send_keys(with_arrows(stops_on([3]) + "nn"))
   expect render(edit session, edit app).contains(looking)
   app
 }
@@ -700,10 +644,7 @@ test "no key but q does anything while the game looks for a party, or is saved u
   var app = start_looking(edit session)
   while render(edit session, edit app).contains(looking) {
     before = copy app
-    for key in commands.map(choice => bindings[choice % bindings.size].0) + keys[..] {
-      if key != :char('q') { session.send_event(:key(key, :plain)) }
-    }
-
+    for key in keys_but_q(commands, keys) { session.send_event(:key(key, :plain)) }
     expect render(edit session, edit app).contains(looking) and app == before
     session.advance(session.next_timeout() else panic("the search has stalled"))
   }
@@ -751,7 +692,7 @@ test "the search waits while the window is too small, and then carries on" {
 }
 
 test "n twice after a win goes on twice, where parties are quick to find" {
-  keys = stops_on([3, 5, 7, 10]) + "nn"
+  keys = first_win + "nn"
   expect screen_after(keys).contains("level 2, party 3 ")
   expect screen_with_music(1, "2-5", keys).contains("level 2, party 3 ")
 }
