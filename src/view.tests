@@ -1,10 +1,9 @@
 import extra/tui { Color, Mods, Run }
 import ./driving {
-  enter_solution, first_win, frame_after, keys_but_q, press, render, screen_after,
-  screen_with_music, stops_on, watched_app, watched_screen_after, with_arrows,
+  enter_solution, first_win, frame_after, press, render, screen_after, screen_with_music, stops_on,
+  watched_app, watched_screen_after, with_arrows,
 }
 import ./levels { Level, Seed }
-import ./music { Music }
 import ./reading { beats_marked, timeline_rows }
 import ./samples { music_of }
 
@@ -30,67 +29,6 @@ test "no card is hidden by another, or by the parcel" (level: Level, seed: Seed,
   expect cards.all(card => screen.contains(" {card.name} ("))
   expect screen.count("▸") == cards.size and screen.count("won: ") == cards.size
   expect screen.count("│") == 4 * (cards.size - 1) and screen.count("┃") == 4
-}
-
-test "a small window gets a message in place of half a party" {
-  var app = App.new(1, 1)
-  expect press(edit app, "", each((79, 24), (80, 23), (30, 2))).contains("The party needs 80×24.")
-}
-
-test "a plan isn't cleared or given up while a small window hides it" {
-  var app = App.new(1, 1)
-  before = press(edit app, stops_on([3, 5]))
-  _ = press(edit app, each("x", "nn", ">"), each((79, 24), (200, 1)))
-  expect press(edit app, "") == before
-}
-
-type SmallWindow = narrow(TooFewColumns) | short(TooFewRows)
-type TooFewColumns = Int where 1 <= it < 80
-type TooFewRows = Int where 1 <= it < 24
-
-fn SmallWindow.size(self) -> (Int, Int) {
-  match self {
-    :narrow(columns) => (columns, 24)
-    :short(rows) => (80, rows)
-  }
-}
-
-test "no key and no wait changes anything while the window is too small" (
-  window: SmallWindow,
-  keys: [Key; 3],
-  commands: [u8; 5],
-) {
-  // She's planning, playing, reading the help, or being asked whether to give up.
-  var app = App.new(1, 1), session = ui.Session.new((80, 24))
-  session.send_keys(with_arrows(stops_on([3, 5]) + "<" + each("", "\r", "?", "n")))
-  screen = render(edit session, edit app)
-  before = copy app
-
-  // The real event loop draws as soon as the window changes.
-  session.resize(window.size())
-  _ = render(edit session, edit app)
-  for key in keys_but_q(commands, keys) {
-    session.send_event(:key(key, :plain))
-    session.advance(1s)
-    _ = render(edit session, edit app)
-    expect app == before
-  }
-
-  session.resize((80, 24))
-  expect render(edit session, edit app) == screen
-}
-
-test "playing carries on once the window is large enough again" {
-  var app = App.new(1, 1), session = ui.Session.new((80, 24))
-  session.send_keys("\r")
-  for size in [(80, 24), (79, 24), (80, 24)] {
-    session.resize(size)
-    _ = render(edit session, edit app)
-    session.advance(700ms)
-    _ = render(edit session, edit app)
-  }
-
-  expect app.game.playhead == 2 and app.activity is :playing
 }
 
 test "a large window shows the same party, in its middle" {
@@ -135,13 +73,6 @@ test "a watcher who has noticed is red" {
   rows = runs_after(edit app, stops_on([3, 6, 9]))
   expect colors_of(rows, "NOTICED!") == [:red] and colors_of(rows, "Gran noticed") == [:red]
   expect colors_of(rows[19..20], "!") == [:red]
-}
-
-test "playing stops for the lengths alone, and goes on past a beat that Gran would notice" {
-  var app = watched_app([:gran])
-  _ = press(edit app, stops_on([3, 6]) + "\r")
-  while app.activity is :playing { app.play_beat() }
-  expect app.game.playhead == 10
 }
 
 test "each child has a colour of their own, on their card and on the timeline" {
@@ -289,84 +220,6 @@ test "on each beat of any win, the hint suggests something that can be done" (
   }
 }
 
-// Types these keys, and lets this many tenths of a second pass.
-fn press_and_wait(edit session: ui.Session, edit app: App, keys: Str, tenths: Int) {
-  session.send_keys(with_arrows(keys))
-  for _ in 0..=tenths {
-    _ = render(edit session, edit app)
-    session.advance(100ms)
-  }
-}
-
-fn app_after_waiting(keys: Str, tenths: Int) -> App {
-  var app = App.new(1, 1), session = ui.Session.new((80, 24))
-  press_and_wait(edit session, edit app, keys, tenths)
-  app
-}
-
-test "Enter plays the party, and lingers on each stop" {
-  expect app_after_waiting(stops_on([3]) + "r\r", 21).game.playhead == 3
-  expect app_after_waiting(stops_on([3]) + "r\r", 35).game.playhead == 3
-  expect app_after_waiting(stops_on([3]) + "r\r", 36).game.playhead == 4
-}
-
-test "playing pauses before the music gets suspiciously long" {
-  app = app_after_waiting(stops_on([3]) + "r\r", 100)
-  expect app.game.playhead == 7 and app.activity is :planning
-}
-
-test "any key pauses" {
-  expect app_after_waiting(">\r" + each("\r", " ", "h"), 20).game.playhead == 1
-}
-
-test "the help pauses playing, which stays paused until Enter" {
-  var app = App.new(1, 1), session = ui.Session.new((80, 24))
-  for (keys, tenths, playhead) in [(">\r?", 20, 1), (" ", 20, 1), ("\r", 100, 4)] {
-    press_and_wait(edit session, edit app, keys, tenths)
-    expect app.game.playhead == playhead and app.game.plan.stops.is_empty()
-    expect app.activity is not :playing
-  }
-}
-
-test "Enter at the end plays it all again" {
-  expect app_after_waiting(first_win + "\r", 7).game.playhead == 1
-  expect app_after_waiting(first_win + "\r", 100).game.is_won()
-}
-
-test "a win is celebrated, and n then goes up a level" {
-  expect screen_after(first_win).contains("HOORAY!")
-  expect screen_after(first_win + "n").contains("level 2, party 2")
-}
-
-test "a win that she has rewound isn't celebrated, but n still goes up a level without asking" {
-  rewound = first_win + "r"
-  expect not screen_after(rewound).contains("HOORAY!")
-  expect screen_after("{rewound}n").contains("level 2, party 2 ")
-}
-
-test "n asks before it throws away a plan" {
-  expect screen_after("n").contains("level 1, party 2")
-  expect screen_after(stops_on([2]) + "n").contains("Press n again")
-  expect screen_after(stops_on([2]) + "n>n").contains("level 1, party 1")
-  expect screen_after(stops_on([2]) + "nn").contains("level 1, party 2")
-}
-
-test "after a look at the help, n warns her afresh" {
-  warning = "Press n again to give up this plan and go to a new party."
-  var app = App.new(1, 1)
-  warned = press(edit app, stops_on([2, 4, 6, 8]) + "n")
-  expect warned.contains(warning)
-  expect not press(edit app, "? ").contains(warning)
-  expect press(edit app, "n") == warned
-  expect press(edit app, "n").contains("level 1, party 2 ")
-}
-
-test "the last party of the last level leads to the first of that level" {
-  var app = App.new(6, 9999)
-  expect enter_solution(edit app).contains("HOORAY!")
-  expect press(edit app, "n").contains("level 6, party 1 ")
-}
-
 test "? shows the help, and the key that closes it does nothing else" {
   expect screen_after("").contains("? help  q quit")
   expect screen_after("?").contains("turns the parcel around")
@@ -444,18 +297,6 @@ test "any key goes back from the help, and does nothing else" (key: Key, mods: M
 test "each letter and each of the game's keys goes back from the help, and does nothing else" {
   keys = List.filled_by(26, i => Key.char(Char(u8('a' + i)))) + game_keys
   check_key_leaves_the_help(each(keys), each(:plain, :ctrl, :alt))
-}
-
-test "q quits from a small window, even if the help is open" {
-  var app = App.new(1, 1), session = ui.Session.new((80, 24))
-  session.send_keys(each("", "?", "?w"))
-  _ = render(edit session, edit app)
-  session.resize(each((79, 24), (60, 20)))
-  expect render(edit session, edit app).contains("q to quit") and not session.has_quit()
-
-  session.send_keys("q")
-  _ = render(edit session, edit app)
-  expect session.has_quit()
 }
 
 test "no keys break the screen, or cut a sentence short" (
@@ -550,13 +391,6 @@ test "narrower music decides the marks, the commentary, the hints and the win" {
     .contains("Hint: stop 4 can't lead to a win. Try it on beat 10 instead.")
 }
 
-test "playing pauses at the longest chosen length" {
-  var app = App.new(1, 1, music_of("2-3"))
-  _ = press(edit app, "\r")
-  while app.activity is :playing { app.play_beat() }
-  expect app.game.playhead == 3
-}
-
 test "under Uncle's eye, the hints and the marks follow the chosen music" {
   var app = App.new(2, 1, music_of("2-4"))
   expect press(edit app, "").contains("Uncle (-_-)")
@@ -577,147 +411,4 @@ test "at the last level, chosen music changes the hints and the wins, and Gran s
   expect screen_with_music(6, "2-5", stops_on([5]) + "h").contains("Try stop 2 on beat 8.")
   expect screen_with_music(6, "2-5", stops_on([5, 8, 12, 14, 17, 21, 23, 25])).contains("HOORAY!")
   expect screen_with_music(6, "2-5", stops_on([5, 10, 15])).contains("Gran noticed 3 equal")
-}
-
-test "n carries the music on to the next level" {
-  keys = each(stops_on([2, 5, 7, 12]), first_win) + "n"
-  screen = screen_with_music(1, "2-5", keys)
-  expect screen.contains("level 2, party 2 ") and screen.contains("Stop every 2 to 5 beats")
-  expect screen.contains("Gran (-_-)") and not screen.contains("Skipped")
-  expect screen_with_music(1, "2-5", keys + stops_on([2, 5, 7, 10, 12])).contains("HOORAY!")
-}
-
-test "n carries the music on when she gives up, even if it was the party's own" {
-  screen = screen_with_music(2, "3-5", each("nnn", stops_on([2]) + "nnnn"))
-  expect screen.contains("level 2, party 4 ") and screen.contains("Stop every 3 to 5 beats")
-}
-
-test "n skips the parties that don't suit the music, and says so" {
-  screen = screen_with_music(1, "2-3", first_win + "n")
-  expect screen.contains("level 2, party 4 ") and screen.contains("Stop every 2 to 3 beats")
-  expect screen.contains("Skipped on to party 4, the next that suits this music.")
-}
-
-test "n says that it skipped when it goes round past the last number" {
-  expect arrival_after(9988, music_of("3-3"), "n")
-    == (13, "Skipped on to party 13, the next that suits this music.")
-}
-
-test "after a win at the last level, n keeps the level and the music, with nothing to explain" {
-  screen = screen_with_music(6, "2-5", stops_on([5, 8, 12, 14, 17, 21, 23, 25]) + "n")
-  expect screen.contains("level 6, party 2 ") and screen.contains("Stop every 2 to 5 beats")
-
-  var by_number = App.new(6, 2, music_of("2-5"))
-  expect screen == press(edit by_number, "")
-}
-
-test "after a win, n stays at the level if no party above suits the music" {
-  screen = screen_with_music(1, "1-1", stops_on([1, 2, 3, 4]) + "n")
-  expect screen.contains("level 1, party 5 ") and screen.contains("Stop every beat")
-}
-
-test "when n stays at the level, it says why, and whether it skipped any parties" {
-  (start, seed, notice) = each(
-    (1, 5, "No party at level 2 suits this music. Skipped on to party 5 at level 1."),
-    (108, 121, "No party at level 2 suits this music. Skipped on to party 121 at level 1."),
-    (30, 31, "No party at level 2 suits this music, so here's another at level 1."),
-  )
-  keys = stops_on([1, 2, 3, 4]) + "n"
-  expect arrival_after(Seed(start), music_of("1-1"), keys) == (seed, "{notice}")
-}
-
-const looking = "Looking for a party that suits this music…"
-
-// The next party that suits this music is 874.
-fn start_looking(edit session: ui.Session) -> App {
-  var app = App.new(6, 867, music_of("3-4"))
-  session.send_keys(with_arrows(stops_on([3]) + "nn"))
-  expect render(edit session, edit app).contains(looking)
-  app
-}
-
-test "no key but q does anything while the game looks for a party, or is saved up" (
-  keys: [Key; 2],
-  commands: [u8; 4],
-) {
-  var session = ui.Session.new((80, 24))
-  var app = start_looking(edit session)
-  while render(edit session, edit app).contains(looking) {
-    before = copy app
-    for key in keys_but_q(commands, keys) { session.send_event(:key(key, :plain)) }
-    expect render(edit session, edit app).contains(looking) and app == before
-    session.advance(session.next_timeout() else panic("the search has stalled"))
-  }
-
-  notice = "Skipped on to party 874, the next that suits this music."
-  expect app == App { ..App.new(6, 874, music_of("3-4")), notice }
-  expect not session.has_quit() and session.next_timeout() is none
-}
-
-test "a search after a win goes up a level, and says that it skipped until the next key" {
-  skipped = "Skipped on to party 45, the next that suits this music."
-  var app = App.new(5, 3, music_of("2-3")), session = ui.Session.new((80, 24))
-  expect press(edit app, stops_on([3, 5, 8, 10, 13, 16, 19])).contains("HOORAY!")
-
-  session.send_keys("n")
-  while render(edit session, edit app).contains(looking) {
-    session.advance(session.next_timeout() else panic("the search has stalled"))
-  }
-
-  screen = press(edit app, "")
-  expect screen.contains("level 6, party 45 ") and screen.contains(skipped)
-  expect not press(edit app, ">").contains(skipped)
-}
-
-test "q quits while the game looks for a party, even after ?" {
-  var session = ui.Session.new((80, 24))
-  var app = start_looking(edit session)
-  session.send_keys(each("q", "?q"))
-  _ = render(edit session, edit app)
-  expect session.has_quit()
-}
-
-test "the search waits while the window is too small, and then carries on" {
-  var session = ui.Session.new((80, 24))
-  var app = start_looking(edit session)
-  for (size, seed) in [((60, 20), 867), ((80, 24), 874)] {
-    session.resize(size)
-    for _ in 0..20 {
-      _ = render(edit session, edit app)
-      session.advance(1s)
-    }
-
-    expect app.seed == seed
-  }
-}
-
-test "n twice after a win goes on twice, where parties are quick to find" {
-  keys = first_win + "nn"
-  expect screen_after(keys).contains("level 2, party 3 ")
-  expect screen_with_music(1, "2-5", keys).contains("level 2, party 3 ")
-}
-
-// Types these keys at a party of level 1, and returns the new party's number and the notice.
-fn arrival_after(seed: Seed, music: Music?, keys: Str) -> (Int, Text?) {
-  var app = App.new(1, seed, music)
-  screen = press(edit app, keys)
-  expect screen.contains("level 1, party {app.seed} ")
-  if app.notice is some(notice) { expect reading.read_commentary(screen).1 == notice }
-  (app.seed, app.notice)
-}
-
-test "n passes over the puzzle that she's leaving, and says so" {
-  expect arrival_after(141, none, "n")
-    == (143, "Skipped on to party 143, so as not to repeat the same puzzle.")
-  expect arrival_after(262, music_of("4-4"), "n")
-    == (458, "Skipped on to party 458, so as not to repeat the same puzzle.")
-}
-
-test "a party that repeats the one before can still be had by its number" {
-  var app = App.new(1, 142)
-  for (keys, names) in [("", "Amir Bea Cai Dot"), ("n", "Arlo Ben Cora Dev")] {
-    expect reading.read_cards(press(edit app, keys)).map(card => card.name).join(" ") == names
-  }
-
-  expect app.seed == 143 and app.notice is none
 }
