@@ -1,3 +1,4 @@
+import ./driving { screen_after, stops_on, watched_screen_after }
 import ./reading { ReadWatcher }
 import ./samples { first_party, plan_of }
 
@@ -30,4 +31,12 @@ test "both cards show a stop that both noticed, and are calm a beat before it" {
 test "a card shows only the stops that its own watcher noticed" {
   expect alarmed_at([:gran, :auntie], [3, 6, 9, 12], each(9, 12)) == ["Gran"]
   expect alarmed_at([:gran, :auntie], [3, 6, 9, 12], each(6, 8, 10, 11)).is_empty()
+}
+
+test "a watcher's card shows a noticed stop until she steps back" {
+  noticed = watched_screen_after([:gran, :auntie], stops_on([3, 5, 7]))
+  expect noticed.contains("Gran (-_-) notices") and noticed.contains("Auntie (O_O) NOTICED!")
+  expect watched_screen_after([:gran, :auntie], stops_on([3, 5, 7]) + "<")
+    .contains("Auntie (-_-) notices")
+  expect reading.read_watchers(screen_after("")).is_empty()
 }

@@ -1,6 +1,7 @@
+import ./app { App }
+import ./driving { enter_solution, first_win, press, screen_after, stops_on }
 import ./levels { Level, Seed }
 import ./music { Music }
-import ./plan { Beat }
 import ./puzzle { puzzle_of }
 import ./samples { first_party, plan_of }
 
@@ -53,4 +54,25 @@ test "doing as the hints say wins with any music that suits the party" (
 ) {
   made = Puzzle.numbered(level, seed, music) catch _ { return }
   check_hints_lead_to_a_win(made, stops)
+}
+
+test "h gives a hint" {
+  expect screen_after(stops_on([3]) + "h").contains("Try stop 2 on beat 5.")
+}
+
+test "the hint for a winning plan only says to watch it if there's more to see" {
+  expect screen_after(first_win + "h").contains("Hint: this plan wins. Press n for a new party.")
+  expect screen_after(first_win + "<h").contains("Hint: this plan wins. Watch it to the end.")
+}
+
+test "on each beat of any win, the hint suggests something that can be done" (
+  level: Level,
+  seed: Seed,
+) {
+  var app = App.new(level, seed)
+  _ = enter_solution(edit app)
+  expect press(edit app, "h").contains("wins. Press n for a new party.")
+  while app.game.playhead > 0 {
+    expect press(edit app, "<h").contains("wins. Watch it to the end.")
+  }
 }
