@@ -1,124 +1,93 @@
 #!/usr/bin/env python3
 """Presses n in the built program, where the next party takes seconds to find. Only the real clock
 can show that the game still answers."""
-import fcntl
-import os
-import select
 import signal
-import struct
-import subprocess
-import termios
 import time
 
+from running_game import CTRL_C, CTRL_L, RIGHT, Game
+
 LOOKING = "Looking for a party that suits this music…"
-RIGHT = "\x1b[C"
-REDRAW = "\x0c"  # Otherwise only the changed part of a line may be sent.
+LONG_SEARCH = "-l 6 -p 4900 -m 3-4"
+ARRIVED = "Skipped on to party 5729, the next that suits this music."
 
 
-class Game:
-    def __init__(self, level, party, music):
-        self.terminal, self.program_end = os.openpty()
-        fcntl.ioctl(self.terminal, termios.TIOCSWINSZ, struct.pack("HHHH", 24, 80, 0, 0))
-        self.usual_modes = termios.tcgetattr(self.program_end)
-        self.output = b""
-        self.program = subprocess.Popen(
-            [os.environ["PROGRAM"], "-l", str(level), "-p", str(party), "-m", music],
-            stdin=self.program_end,
-            stdout=self.program_end,
-            stderr=subprocess.PIPE,
-            env={**os.environ, "TERM": "xterm-256color"},
-        )
-
-    def __enter__(self):
-        return self
-
-    def __exit__(self, *_):
-        self.program.kill()
-
-    def press(self, keys):
-        os.write(self.terminal, keys.encode())
-
-    def shows(self, text, within):
-        deadline = time.monotonic() + within
-        while text.encode() not in self.output:
-            left = deadline - time.monotonic()
-            if left <= 0 or not select.select([self.terminal], [], [], left)[0]:
-                return False
-            self.output += os.read(self.terminal, 65536)
-        return True
-
-    def wait_for(self, text, within):
-        assert self.shows(text, within), f"it didn't show {text} within {within} s"
-
-    def start_looking(self):
-        self.wait_for("Stop every", within=20)
-        self.press("n")
-        self.wait_for(LOOKING, within=1)
-
-    def check_it_is_untouched(self):
-        # Space is only refused on beat 0, with no help showing and no other search under way.
-        self.press(" " + REDRAW)
-        self.wait_for("The music hasn't started yet.", within=20)
-        self.press("h" + REDRAW)
-        self.wait_for("Hint: try stop 1 on beat", within=20)
-
-    def check_it_ends(self, status):
-        start = time.monotonic()
-        self.wait_for("\x1b[?1049l", within=1)  # This leaves the full screen.
-        assert self.program.wait(timeout=1) == status
-        assert time.monotonic() - start < 1, "it took a second or more to end"
-        assert termios.tcgetattr(self.program_end) == self.usual_modes
-
-        # The scripts get a development build, which also reports each step that takes over 100 ms.
-        errors = self.program.stderr.read()
-        assert b"grace period" not in errors and b"panic" not in errors, f"it printed {errors}"
-
-
-for key, status in [("q", 0), ("\x03", 130)]:
-    with Game(6, 4900, "3-4") as game:
-        game.start_looking()
-        game.press(key)
-        game.check_it_ends(status)
-
-with Game(6, 4900, "3-4") as game:
-    game.start_looking()
-    game.program.terminate()
-    game.check_it_ends(-signal.SIGTERM)
-
-with Game(6, 4900, "3-4") as game:
-    game.start_looking()
-    game.press("n" + RIGHT + " ?")
-    game.wait_for("Skipped on to party 5729, the next that suits this music.", within=60)
-    game.check_it_is_untouched()
-    game.press("q")
-    game.check_it_ends(0)
-
-# Ctrl-L draws the whole screen again, and the search goes on.
-with Game(6, 4900, "3-4") as game:
-    game.start_looking()
-    game.output = b""
-    game.press(REDRAW)
-    game.wait_for("level 6, party 4900", within=1)
+def start_looking(game):
+    game.wait_for("Stop every")
+    game.press("n")
     game.wait_for(LOOKING, within=1)
-    game.wait_for("Skipped on to party 5729, the next that suits this music.", within=60)
 
-# For each music of two lengths, these parties are followed by the longest search.
-for party, music in [(56, "1-2"), (8058, "2-3"), (4900, "3-4"), (5000, "4-5"), (3927, "5-6")]:
-    with Game(6, party, music) as game:
-        game.start_looking()
-        game.press("nxh\r ?" * 20 + "q")
-        game.check_it_ends(0)
 
-# This search has one long step left when its line appears. A key that's pressed during that step
-# isn't read until the party has been found. On a busy machine, we may be too late to press one.
-for attempt in range(10):
-    with Game(6, 462, "3-5") as game:
-        game.start_looking()
-        time.sleep(0.01)
-        game.press("?")
-        if not game.shows("party 468", within=0.005):
-            game.wait_for("party 468", within=20)
-            game.check_it_is_untouched()
-            break
-else:
+def check_party_is_untouched(game):
+    # Space is only refused on beat 0, with no help showing and no other search under way.
+    # Without Ctrl-L, only the changed part of a line may be sent.
+    game.press(" " + CTRL_L)
+    game.wait_for("The music hasn't started yet.")
+    game.press("h" + CTRL_L)
+    game.wait_for("Hint: try stop 1 on beat")
+
+
+def q_and_ctrl_c_end_a_search_within_a_second():
+    for key, status in [("q", 0), (CTRL_C, 130)]:
+        with Game(LONG_SEARCH) as game:
+            start_looking(game)
+            game.press(key)
+            game.check_it_ends(status, within=1)
+
+
+def sigterm_ends_a_search_within_a_second():
+    with Game(LONG_SEARCH) as game:
+        start_looking(game)
+        game.program.terminate()
+        game.check_it_ends(-signal.SIGTERM, within=1)
+
+
+def other_keys_change_nothing_during_a_search():
+    with Game(LONG_SEARCH) as game:
+        start_looking(game)
+        game.press("n" + RIGHT + " ?")
+        game.wait_for(ARRIVED, within=60)
+        check_party_is_untouched(game)
+        game.press("q")
+        game.check_it_ends(0, within=1)
+
+
+def ctrl_l_draws_the_screen_again_and_the_search_goes_on():
+    with Game(LONG_SEARCH) as game:
+        start_looking(game)
+        game.forget_output()
+        game.press(CTRL_L)
+        game.wait_for("level 6, party 4900", within=1)
+        game.wait_for(LOOKING, within=1)
+        game.wait_for(ARRIVED, within=60)
+
+
+def a_flood_of_keys_does_not_delay_quitting():
+    # For each music of two lengths, these parties are followed by the longest search.
+    for party, music in [(56, "1-2"), (8058, "2-3"), (4900, "3-4"), (5000, "4-5"), (3927, "5-6")]:
+        with Game(f"-l 6 -p {party} -m {music}") as game:
+            start_looking(game)
+            game.press("nxh\r ?" * 20 + "q")
+            game.check_it_ends(0, within=1)
+
+
+def a_key_during_the_last_step_does_not_reach_the_new_party():
+    # This search has one long step left when its line appears. A key that's pressed during that
+    # step isn't read until the party has been found. On a busy machine, we may press it too late.
+    for _ in range(10):
+        with Game("-l 6 -p 462 -m 3-5") as game:
+            start_looking(game)
+            time.sleep(0.01)
+            game.press("?")
+            if not game.shows("party 468", within=0.005):
+                game.wait_for("party 468")
+                check_party_is_untouched(game)
+                return
     raise AssertionError("the search always ended before the key was pressed")
+
+
+q_and_ctrl_c_end_a_search_within_a_second()
+sigterm_ends_a_search_within_a_second()
+other_keys_change_nothing_during_a_search()
+ctrl_l_draws_the_screen_again_and_the_search_goes_on()
+a_flood_of_keys_does_not_delay_quitting()
+a_key_during_the_last_step_does_not_reach_the_new_party()
