@@ -7,7 +7,7 @@ import ./music { Music }
 import ./party { Party, Seat, Watcher }
 import ./plan { Beat, Plan }
 import ./scene { Scene }
-import ./watching
+import ./watcher_rules
 
 // Returns the scene at each beat from 0 to `last`. A stop comes just after its beat's pass.
 pub fn scenes(party: Party, plan: Plan, last: Beat) -> List<Scene> {
@@ -64,7 +64,7 @@ pub fn notices(watcher: Watcher, party: Party, plan: Plan, index: Size) -> Bool 
 
   beat = plan.stops[index]
   passed = scene_at(party, plan, beat - 1).after_beat(party)
-  watching.would_notice(watcher, party, plan.stops[..index], beat, passed)
+  watcher_rules.would_notice(watcher, party, plan.stops[..index], beat, passed)
 }
 
 // Those who notice a stop on this beat, which is nobody if the music plays on.

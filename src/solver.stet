@@ -5,7 +5,7 @@ import ./party { Party, Seat }
 import ./plan { Beat, Plan }
 import ./playback { scene_at, wins }
 import ./scene { Scene }
-import ./watching { would_anyone_notice }
+import ./watcher_rules { would_anyone_notice }
 
 pub data Survey {
   // Those with earlier stops come first.

@@ -5,7 +5,7 @@ import ./plan { Plan }
 import ./playback
 import ./scene { behaves_differently_after_a_win }
 import ./solver
-import ./watching { would_anyone_notice }
+import ./watcher_rules { would_anyone_notice }
 
 // In a circle of four or five, the child who is across is also the next but one.
 pub fn has_lookalike_habits(party: Party) -> Bool {

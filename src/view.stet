@@ -4,10 +4,10 @@ import extra/tui { Frame, Key, Style }
 import ./app { App, Command }
 import ./circle
 import ./commentary
-import ./grown_ups
 import ./help
 import ./stage
 import ./timeline
+import ./watcher_cards
 
 const bindings: List<(Key, Command)> = [
   (:right, :step_forward),
@@ -87,7 +87,7 @@ fn draw_screen(edit screen: Frame, app: App) {
     help.draw_page(edit frame, page)
   } else {
     circle.draw(edit frame, app.game)
-    grown_ups.draw(edit frame, app.game.puzzle.party, app.game.plan, app.game.playhead)
+    watcher_cards.draw(edit frame, app.game.puzzle.party, app.game.plan, app.game.playhead)
     timeline.draw(edit frame, app.game)
     draw_commentary(edit frame, app)
     help.draw_key_line(edit frame)
