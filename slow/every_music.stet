@@ -2,7 +2,7 @@
 // second, and that a level has at least two different puzzles for any music, so that n always finds
 // one. The exception is a level with watchers and music of one length, which has none.
 import /src/hint
-import /src/levels { last_level, last_seed }
+import /src/levels { last_level, last_number }
 import /src/music { Music }
 import /src/party { Party }
 import /src/plan { Plan }
@@ -33,7 +33,7 @@ fn check_music(level: Int, puzzles: [Puzzle], music: Music) {
 
 fn main() {
   for level in 1..=last_level {
-    puzzles = List.filled_by(last_seed, index => Puzzle.generate(level, index + 1))
+    puzzles = List.filled_by(last_number, index => Puzzle.generate(level, index + 1))
     for shortest in 1..=6 {
       for longest in shortest..=6 { check_music(level, puzzles, Music { shortest, longest }) }
     }

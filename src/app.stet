@@ -4,7 +4,7 @@ part next_party
 import ./game { Game, Nudge, Refusal }
 import ./help
 import ./hint
-import ./levels { Level, Seed, last_level, seed_after }
+import ./levels { Level, PartyNumber, last_level, number_after }
 import ./music { Music }
 import ./plan { Beat }
 import ./playback
@@ -13,7 +13,7 @@ import ./search { Search, first_suitable }
 
 pub data App {
   level: Level,
-  seed: Seed,
+  number: PartyNumber,
   game: Game,
   // The lengths that she has chosen for every party of this run.
   music: Music? = none,
@@ -47,27 +47,27 @@ pub type Command =
 
 // The party is the one that her level and number stand for, with any music that she chose.
 spec fn App.is_as_chosen(self) -> Bool {
-  @game.puzzle.party == puzzle.party_numbered(@level, @seed, @music)
+  @game.puzzle.party == puzzle.party_numbered(@level, @number, @music)
 }
 
 // Fails if the party doesn't suit the music.
-pub fn App.new(level: Level, seed: Seed, music: Music? = none) -> App {
-  claim fails == (music is not none and not puzzle.suits(level, seed, music))
+pub fn App.new(level: Level, number: PartyNumber, music: Music? = none) -> App {
+  claim fails == (music is not none and not puzzle.suits(level, number, music))
   claim if succeeds {
-    result.level == level and result.seed == seed and result.music == music
+    result.level == level and result.number == number and result.music == music
   }
 
   claim if succeeds {
     result.is_as_chosen() and puzzle.is_fit_to_offer(result.game.puzzle.party)
   }
 
-  App { level, seed, music, game: Game.new(Puzzle.numbered(level, seed, music)) }
+  App { level, number, music, game: Game.new(Puzzle.numbered(level, number, music)) }
 }
 
 // Begins at this party, or the next that suits the music. It's none if the level has no such party.
-pub fn App.at_or_after(level: Level, start: Seed, music: Music?) -> App? {
-  seed = try first_suitable(level, start, music)
-  App.new(level, seed, music) catch _ { panic("the party that was found doesn't suit the music") }
+pub fn App.at_or_after(level: Level, start: PartyNumber, music: Music?) -> App? {
+  number = try first_suitable(level, start, music)
+  App.new(level, number, music) catch _ { panic("the party that was found doesn't suit the music") }
 }
 
 // The first beat that a command is meant to affect.

@@ -1,6 +1,6 @@
 import ./app { App }
 import ./driving { press, screen_after, stops_on }
-import ./levels { Level, Seed }
+import ./levels { Level, PartyNumber }
 import ./reading { timeline_rows }
 
 test "a card shows both habits, and points to the one that applies" {
@@ -24,8 +24,12 @@ test "a child who unwraps every layer gets each treat in turn, and the others cr
     == ["Arlo (T_T) 0", "Ben (T_T) 0", "Cai (^O^) 4", "Dev (T_T) 0"]
 }
 
-test "no card is hidden by another, or by the parcel" (level: Level, seed: Seed, beats: u8) {
-  var app = App.new(level, seed)
+test "no card is hidden by another, or by the parcel" (
+  level: Level,
+  number: PartyNumber,
+  beats: u8,
+) {
+  var app = App.new(level, number)
   screen = press(edit app, ">".repeat(beats % 16))
   cards = app.game.puzzle.party.cards
   expect reading.read_watchers(screen).size == app.game.puzzle.party.watchers.size

@@ -64,7 +64,7 @@ pub fn screen_after(keys: Str) -> Text {
 
 // The same children, with these watchers.
 pub fn watched_app(watchers: [Watcher]) -> App {
-  App { level: 1, seed: 1, game: Game.new(puzzle_of(first_party(watchers))) }
+  App { level: 1, number: 1, game: Game.new(puzzle_of(first_party(watchers))) }
 }
 
 pub fn watched_screen_after(watchers: [Watcher], keys: Str) -> Text {

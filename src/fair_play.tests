@@ -2,7 +2,7 @@
 // be able to foresee everything that the game then shows.
 import ./app { App }
 import ./driving { press, watched_app }
-import ./levels { Level, Seed }
+import ./levels { Level, PartyNumber }
 import ./music { Music }
 import ./reading { HelpEntry, ReadCard, ReadParcel, ReadWatcher }
 import ./samples { music_of }
@@ -393,19 +393,23 @@ fn play_solution(edit app: App) -> Player {
 
 type Length = Int where 1 <= it <= 4
 
-test "the cards on the screen foretell any party" (level: Level, seed: Seed, lengths: [Length; 8]) {
-  var app = App.new(level, seed)
+test "the cards on the screen foretell any party" (
+  level: Level,
+  number: PartyNumber,
+  lengths: [Length; 8],
+) {
+  var app = App.new(level, number)
   played = lengths[..app.game.puzzle.party.headcount()].map(length => Int(length))
   _ = play(edit app, played)
 }
 
 test "she foresees every screen as she rewinds and adjusts a plan" (
   level: Level,
-  seed: Seed,
+  number: PartyNumber,
   lengths: List<Length>,
   actions: List<Action>,
 ) {
-  var app = App.new(level, seed)
+  var app = App.new(level, number)
   played = lengths.first_items(app.game.puzzle.party.headcount()).map(length => Int(length))
   var player = play(edit app, played)
   for action in actions.first_items(40) { player.act(edit app, action) }
@@ -425,18 +429,18 @@ test "she foresees each action at both ends of the longest song" {
   player.act(edit app, each(Action.all))
 }
 
-fn wins_by_known_solution(level: Level, seed: Seed) -> Bool {
-  var app = App.new(level, seed)
+fn wins_by_known_solution(level: Level, number: PartyNumber) -> Bool {
+  var app = App.new(level, number)
   play_solution(edit app).has_won()
 }
 
-test "the known solution wins by the cards on the screen" (level: Level, seed: Seed) {
-  expect wins_by_known_solution(level, seed)
+test "the known solution wins by the cards on the screen" (level: Level, number: PartyNumber) {
+  expect wins_by_known_solution(level, number)
 }
 
 // A quick run draws only a few levels, and each size of circle has its own layout.
 test "she can foresee a win at every level" {
-  expect wins_by_known_solution(Level(each(1..=6)), Seed(each(1..=3)))
+  expect wins_by_known_solution(Level(each(1..=6)), PartyNumber(each(1..=3)))
 }
 
 // Plays the party's known solution, and then does these things. She knows the lengths only from the
@@ -453,19 +457,23 @@ type QuickLevel = Int where 1 <= it <= 4
 
 test "she foresees every screen, whatever music is chosen" (
   level: QuickLevel,
-  seed: Seed,
+  number: PartyNumber,
   music: Music,
   actions: List<Action>,
 ) {
-  found = App.at_or_after(level, seed, music)
+  found = App.at_or_after(level, number, music)
   expect (found is none) == (level > 1 and music.shortest == music.longest)
   if found is some(app) { win_and_adjust(app, music, actions.first_items(20)) }
 }
 
 test "she can foresee a win at the last two levels, with tight or loose music" {
-  (level, seed, text) = each((5, 3, "2-3"), (5, 1, "1-6"), (6, 56, "1-2"), (6, 49, "5-6"))
+  (level, number, text) = each((5, 3, "2-3"), (5, 1, "1-6"), (6, 56, "1-2"), (6, 49, "5-6"))
   music = music_of(text)
-  win_and_adjust(App.new(Level(level), Seed(seed), music), music, [:move_later, :jump_back, :clear])
+  win_and_adjust(App.new(Level(level), PartyNumber(number), music), music, [
+    :move_later,
+    :jump_back,
+    :clear,
+  ])
 }
 
 test "she foresees each action at both ends of the longest song that can be chosen" {

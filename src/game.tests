@@ -1,4 +1,4 @@
-import ./levels { Level, Seed }
+import ./levels { Level, PartyNumber }
 
 // The usual party here has four children, and music of 2 to 4 beats.
 fn game_with(stops: [Beat], made: Puzzle = Puzzle.generate(1, 1)) -> Game {
@@ -62,8 +62,11 @@ test "a stop can't be pushed past the end of the song" {
   expect game.nudge_stop(:later) fails :no_room
 }
 
-test "the known solution can be entered, and wins at its last stop" (level: Level, seed: Seed) {
-  made = Puzzle.generate(level, seed)
+test "the known solution can be entered, and wins at its last stop" (
+  level: Level,
+  number: PartyNumber,
+) {
+  made = Puzzle.generate(level, number)
   stops = made.solution.stops
   for count in 0..stops.size { expect not game_with(stops[..count], made).is_won() }
 

@@ -1,6 +1,6 @@
 import ./app { App }
 import ./driving { enter_solution, first_win, press, screen_after, stops_on }
-import ./levels { Level, Seed }
+import ./levels { Level, PartyNumber }
 import ./music { Music }
 import ./puzzle { puzzle_of }
 import ./samples { first_party, plan_of }
@@ -20,8 +20,8 @@ test "a hint leads past the watchers" {
   expect words(watched, plan_of([3, 7, 10, 12]), 0) == "Hint: this plan wins. Watch it to the end."
 }
 
-test "a hint never asks her to give up a stop that could win" (level: Level, seed: Seed) {
-  made = Puzzle.generate(level, seed)
+test "a hint never asks her to give up a stop that could win" (level: Level, number: PartyNumber) {
+  made = Puzzle.generate(level, number)
   for solution in solver.survey(made.party).solutions {
     for count in 0..=solution.stops.size {
       expect nearest_win(made, plan_of(solution.stops[..count])).kept == count
@@ -42,17 +42,21 @@ fn check_hints_lead_to_a_win(made: Puzzle, stops: [Beat]) {
   expect playback.wins(made.party, planned)
 }
 
-test "doing as the hints say wins from any plan" (level: Level, seed: Seed, stops: List<Beat>) {
-  check_hints_lead_to_a_win(Puzzle.generate(level, seed), stops)
+test "doing as the hints say wins from any plan" (
+  level: Level,
+  number: PartyNumber,
+  stops: List<Beat>,
+) {
+  check_hints_lead_to_a_win(Puzzle.generate(level, number), stops)
 }
 
 test "doing as the hints say wins with any music that suits the party" (
   level: Level,
-  seed: Seed,
+  number: PartyNumber,
   music: Music,
   stops: List<Beat>,
 ) {
-  made = Puzzle.numbered(level, seed, music) catch _ { return }
+  made = Puzzle.numbered(level, number, music) catch _ { return }
   check_hints_lead_to_a_win(made, stops)
 }
 
@@ -67,9 +71,9 @@ test "the hint for a winning plan only says to watch it if there's more to see" 
 
 test "on each beat of any win, the hint suggests something that can be done" (
   level: Level,
-  seed: Seed,
+  number: PartyNumber,
 ) {
-  var app = App.new(level, seed)
+  var app = App.new(level, number)
   _ = enter_solution(edit app)
   expect press(edit app, "h").contains("wins. Press n for a new party.")
   while app.game.playhead > 0 {

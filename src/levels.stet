@@ -5,10 +5,10 @@ pub type Level = Int where 1 <= it <= 6
 pub const last_level: Level = 6
 
 // With the level, this picks a party. It's short so that a player can pass it on to a friend.
-pub type Seed = Int where 1 <= it <= 9999
-pub const last_seed: Seed = 9999
+pub type PartyNumber = Int where 1 <= it <= 9999
+pub const last_number: PartyNumber = 9999
 
-pub fn seed_after(seed: Seed) -> Seed { seed % last_seed + 1 }
+pub fn number_after(number: PartyNumber) -> PartyNumber { number % last_number + 1 }
 
 pub data Recipe {
   headcount: Headcount,

@@ -14,9 +14,9 @@ import ./view
 
 // Time the music so that every child unwraps a layer.
 data Options {
-  level: levels.Level = 1,  // how hard the party is
-  party: levels.Seed?,      // which party, in place of a random one
-  music: Music?,            // how many beats the music may last, from 1 to 6, such as 2-5
+  level: levels.Level = 1,     // how hard the party is
+  party: levels.PartyNumber?,  // which party, in place of a random one
+  music: Music?,               // how many beats the music may last, from 1 to 6, such as 2-5
 }
 
 Options is cli.Cli {
@@ -42,21 +42,21 @@ fn run_on_screen(edit app: App) -> ui.Ending {
 // Fails if the party that she names doesn't suit the music, or if none at the level does.
 fn starting_app(options: Options) -> App {
   level = options.level
-  seed = options.party else {
-    return App.at_or_after(level, 1 + Random.below(levels.last_seed), options.music)
+  number = options.party else {
+    return App.at_or_after(level, 1 + Random.below(levels.last_number), options.music)
       else fail cli.invalid(
         "parcel",
         "no party at level {level} suits this --music. Allow more lengths",
       )
   }
 
-  App.new(level, seed, options.music) catch reason {
+  App.new(level, number, options.music) catch reason {
     problem: LogLine = match reason {
       :no_win => "it couldn't be won"
       :idle_watcher(watcher) => "{system.unquoted_line(watcher.title)} would have no plan to spoil"
     }
 
-    fail cli.invalid("parcel", "level {level}, party {seed} doesn't suit this --music: {problem}")
+    fail cli.invalid("parcel", "level {level}, party {number} doesn't suit this --music: {problem}")
   }
 }
 

@@ -14,14 +14,16 @@ spec fn App.any_search_follows_on(self) -> Bool {
   if @activity is :searching(search) | :arriving(search) {
     search.music == @music
       and search.previous == @game.puzzle.party
-      and search.start == seed_after(@seed)
+      and search.start == number_after(@number)
   }
 }
 
 // She has another puzzle, and a message unless its number is the very next.
 spec fn App.has_moved_on_from(self, left: App) -> Bool {
   not @game.puzzle.party.is_same_puzzle(left.game.puzzle.party)
-    and (@seed == left.seed + 1 or (left.seed, @seed) == (9999, 1) or @message() is not none)
+    and (@number == left.number + 1
+      or (left.number, @number) == (9999, 1)
+      or @message() is not none)
 }
 
 // A win leads to the next level, and giving up to another party at the same one.
@@ -34,7 +36,7 @@ fn App.leave_party(edit self) {
   earned = @earned_level()
   must_stay = @music is some(chosen) and puzzle.shuts_out_level(earned, chosen)
   level = if must_stay { @level } else { earned }
-  var search = Search.new(level, seed_after(@seed), @music, @game.puzzle.party)
+  var search = Search.new(level, number_after(@number), @music, @game.puzzle.party)
 
   // Most searches take only one step, and then she needn't wait at all.
   search.step()
@@ -62,17 +64,17 @@ pub fn App.arrive(edit self) {
 fn App.go_to_party(edit self, search: Search) {
   game = Game.new(search.found else panic("no party has been found"))
   notice = arrival_words(search, @earned_level())
-  self = App { level: search.level, seed: search.seed, music: @music, game, notice }
+  self = App { level: search.level, number: search.number, music: @music, game, notice }
 }
 
 fn arrival_words(search: Search, earned: Level) -> Text? {
   shut_out = "No party at level {earned} suits this music"
-  if search.seed == search.start {
+  if search.number == search.start {
     if search.level == earned { return none }
     return "{shut_out}, so here's another at level {search.level}."
   }
 
-  skipped = "Skipped on to party {search.seed}"
+  skipped = "Skipped on to party {search.number}"
   if search.level != earned { return "{shut_out}. {skipped} at level {search.level}." }
   if search.has_passed_repeat { return "{skipped}, so as not to repeat the same puzzle." }
   "{skipped}, the next that suits this music."

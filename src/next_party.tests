@@ -77,12 +77,12 @@ test "n skips the parties that don't suit the music, and says so" {
 }
 
 // Types these keys at a party of level 1, and returns the new party's number and the notice.
-fn arrival_after(seed: Seed, music: Music?, keys: Str) -> (Int, Text?) {
-  var app = App.new(1, seed, music)
+fn arrival_after(number: PartyNumber, music: Music?, keys: Str) -> (Int, Text?) {
+  var app = App.new(1, number, music)
   screen = press(edit app, keys)
-  expect screen.contains("level 1, party {app.seed} ")
+  expect screen.contains("level 1, party {app.number} ")
   if app.notice is some(notice) { expect reading.read_commentary(screen).1 == notice }
-  (app.seed, app.notice)
+  (app.number, app.notice)
 }
 
 test "n says that it skipped when it goes round past the last number" {
@@ -103,7 +103,7 @@ test "a party that repeats the one before can still be had by its number" {
     expect reading.read_cards(press(edit app, keys)).map(card => card.name).join(" ") == names
   }
 
-  expect app.seed == 143 and app.notice is none
+  expect app.number == 143 and app.notice is none
 }
 
 test "after a win, n stays at the level if no party above suits the music" {
@@ -112,13 +112,13 @@ test "after a win, n stays at the level if no party above suits the music" {
 }
 
 test "when n stays at the level, it says why, and whether it skipped any parties" {
-  (start, seed, notice) = each(
+  (start, number, notice) = each(
     (1, 5, "No party at level 2 suits this music. Skipped on to party 5 at level 1."),
     (108, 121, "No party at level 2 suits this music. Skipped on to party 121 at level 1."),
     (30, 31, "No party at level 2 suits this music, so here's another at level 1."),
   )
   keys = stops_on([1, 2, 3, 4]) + "n"
-  expect arrival_after(Seed(start), music_of("1-1"), keys) == (seed, "{notice}")
+  expect arrival_after(PartyNumber(start), music_of("1-1"), keys) == (number, "{notice}")
 }
 
 const looking = "Looking for a party that suits this music…"
@@ -160,14 +160,14 @@ test "q quits while the game looks for a party, even after ?" {
 test "the search waits while the window is too small, and then carries on" {
   var session = ui.Session.new((80, 24))
   var app = start_looking(edit session)
-  for (size, seed) in [((60, 20), 867), ((80, 24), 874)] {
+  for (size, number) in [((60, 20), 867), ((80, 24), 874)] {
     session.resize(size)
     for _ in 0..20 {
       _ = render(edit session, edit app)
       session.advance(1s)
     }
 
-    expect app.seed == seed
+    expect app.number == number
   }
 }
 
@@ -197,12 +197,12 @@ fn essence(party: Party) -> Text {
 
 // The number that n should lead to, and whether a repeat lies on the way.
 fn walk_on(left: App, level: Level) -> (Int, Bool) {
-  var seed: Int = left.seed, has_met_repeat = false
+  var number: Int = left.number, has_met_repeat = false
   loop {
-    seed = if seed == 9999 { 1 } else { seed + 1 }
-    offered = App.new(level, seed, left.music) catch _ { continue }
+    number = if number == 9999 { 1 } else { number + 1 }
+    offered = App.new(level, number, left.music) catch _ { continue }
     if essence(offered.game.puzzle.party) != essence(left.game.puzzle.party) {
-      return (seed, has_met_repeat)
+      return (number, has_met_repeat)
     }
 
     has_met_repeat = true
@@ -211,51 +211,54 @@ fn walk_on(left: App, level: Level) -> (Int, Bool) {
 
 // `level` is the one that she should be taken to.
 fn check_next_party(edit app: App, level: Level) {
-  (seed, has_met_repeat) = walk_on(app, level)
-  has_skipped = (seed - app.seed).floor_mod(9999) != 1
+  (number, has_met_repeat) = walk_on(app, level)
+  has_skipped = (number - app.number).floor_mod(9999) != 1
   is_held_back = app.game.is_won() and level == app.level and level < 6
   shut_out = "No party at level 2 suits this music"
   notice: Text? = match (is_held_back, has_skipped, has_met_repeat) {
     (false, false, _) => none
-    (false, true, false) => "Skipped on to party {seed}, the next that suits this music."
-    (false, true, true) => "Skipped on to party {seed}, so as not to repeat the same puzzle."
+    (false, true, false) => "Skipped on to party {number}, the next that suits this music."
+    (false, true, true) => "Skipped on to party {number}, so as not to repeat the same puzzle."
     (true, false, _) => "{shut_out}, so here's another at level 1."
-    (true, true, _) => "{shut_out}. Skipped on to party {seed} at level 1."
+    (true, true, _) => "{shut_out}. Skipped on to party {number} at level 1."
   }
 
-  expected = App { ..App.new(level, seed, app.music), notice }
+  expected = App { ..App.new(level, number, app.music), notice }
   app.obey(:new_party)
   while app.is_between_parties() {
     if app.activity is :arriving(_) { app.arrive() } else { app.keep_looking() }
   }
 
-  expect (app.seed, app.notice) == (expected.seed, expected.notice)
+  expect (app.number, app.notice) == (expected.number, expected.notice)
   expect app == expected
 }
 
 // Level 1 has the fewest different puzzles, above all with music of one length.
-test "n skips just repeats and parties that don't suit, and says why" (seed: Seed, music: Music?) {
-  var app = App.at_or_after(1, seed, music) else panic("level 1 has parties for any music")
+test "n skips just repeats and parties that don't suit, and says why" (
+  number: PartyNumber,
+  music: Music?,
+) {
+  var app = App.at_or_after(1, number, music) else panic("level 1 has parties for any music")
   for _ in 0..5 { check_next_party(edit app, 1) }
 }
 
 test "n goes round from the last number to the first, which isn't a skip" {
   var app = App.new(1, 9999, each(none, Music.read("1-2")))
   check_next_party(edit app, 1)
-  expect app.seed == 1 and app.notice is none
+  expect app.number == 1 and app.notice is none
 }
 
 test "a search of several steps goes round too" {
   var app = App.new(5, 9993, Music.read("5-6"))
   check_next_party(edit app, 5)
-  expect app.seed == 22
+  expect app.number == 22
 }
 
-test "after a win too, n says whenever it has skipped, whatever the music" (seed: Seed) {
+test "after a win too, n says whenever it has skipped, whatever the music" (number: PartyNumber) {
   set_time_limit(120s)
   for shortest in 1..=6 {
     for longest in shortest..=6 {
-      var app = App.at_or_after(1, seed, Music { shortest, longest })
+      var app = App.at_or_after(1, number, Music { shortest, longest })
         else panic("level 1 has parties for any music")
       _ = enter_solution(edit app)
       check_next_party(edit app, if shortest == longest { 1 } else { 2 })

@@ -3,7 +3,7 @@ part suitability
 
 import random
 import ./guests { draw_party, draw_watchers }
-import ./levels { Level, Seed, recipe }
+import ./levels { Level, PartyNumber, recipe }
 import ./music { Music }
 import ./party { Party, Watcher }
 import ./plan { Plan }
@@ -16,8 +16,8 @@ pub type Puzzle { pub readonly party: Party, pub readonly solution: Plan }
   claim playback.wins(@party, @solution)
   claim every seat in 0..@party.cards.size { behaves_differently_after_a_win(@party, seat) }
 
-// The same level and seed always give the same puzzle.
-pub fn Puzzle.generate(level: Level, seed: Seed) -> Puzzle {
+// The same level and number always give the same puzzle.
+pub fn Puzzle.generate(level: Level, number: PartyNumber) -> Puzzle {
   claim result.party.cards.size == recipe(level).headcount
   claim result.party.watchers.size == recipe(level).watcher_count
   claim solver.survey(result.party).solutions.size <= recipe(level).max_solutions
@@ -34,7 +34,7 @@ pub fn Puzzle.generate(level: Level, seed: Seed) -> Puzzle {
   }
 
   wanted = recipe(level)
-  var rng = random.stream(seed, level)
+  var rng = random.stream(number, level)
 
   // These are drawn once, or the watchers who are easiest to suit would turn up the most.
   watchers = draw_watchers(wanted.watcher_count, edit rng)

@@ -73,16 +73,16 @@ fn check_promises(level: Level, party: Party) {
   expect each_watcher_spoils_a_plan_alone(party)
 }
 
-test "a party is as its level describes" (level: Level, seed: Seed) {
-  check_promises(level, Puzzle.generate(level, seed).party)
+test "a party is as its level describes" (level: Level, number: PartyNumber) {
+  check_promises(level, Puzzle.generate(level, number).party)
 }
 
 // If a level let the wrong parties through, most of its parties might still be right by chance.
 test "a level's first parties are all as it describes, and have all of its habits and watchers" {
   level = Level(each(1..=6))
   var habits = Set<Habit>(), watchers = Set<Watcher>()
-  for seed in 1..=30 {
-    made = Puzzle.generate(level, seed)
+  for number in 1..=30 {
+    made = Puzzle.generate(level, number)
     check_promises(level, made.party)
     habits.add_all(habits_at(made.party))
     watchers.extend(made.party.watchers)
@@ -97,8 +97,8 @@ expect Puzzle.generate(1, 1).party == first_party([])
 // The checksum was taken before there were watchers.
 test "level 1's parties stay as they were" {
   var checksum = 0
-  for seed in 1..=300 {
-    drawn = Puzzle.generate(1, seed).party
+  for number in 1..=300 {
+    drawn = Puzzle.generate(1, number).party
     cards = drawn.cards.map(card => "{card.name} {card.usual} {card.after_win}").join(" ")
     for byte in "{cards} {drawn.shortest} {drawn.longest}".bytes {
       checksum = (checksum * 31 + byte) % 1_000_000_007
@@ -112,8 +112,8 @@ test "level 1's parties stay as they were" {
 test "with no choice of music, the parties of levels 2 to 6 stay as they were" {
   level = Level(each(2..=6))
   var checksum = 0
-  for seed in 1..=20 {
-    drawn = Puzzle.numbered(level, seed, none).party
+  for number in 1..=20 {
+    drawn = Puzzle.numbered(level, number, none).party
     cards = drawn.cards.map(card => "{card.name} {card.usual} {card.after_win}").join(" ")
     for byte in "{cards} {drawn.shortest} {drawn.longest} {drawn.watchers}".bytes {
       checksum = (checksum * 31 + byte) % 1_000_000_007
@@ -123,15 +123,15 @@ test "with no choice of music, the parties of levels 2 to 6 stay as they were" {
   expect checksum == [753_796_641, 904_246_541, 697_806_408, 641_603_933, 586_723_967][level - 2]
 }
 
-test "a party can be had again by its number" (level: Level, seed: Seed) {
-  expect Puzzle.generate(level, seed) == Puzzle.generate(level, seed)
+test "a party can be had again by its number" (level: Level, number: PartyNumber) {
+  expect Puzzle.generate(level, number) == Puzzle.generate(level, number)
 }
 
 expect first_chances_win(small_party())
 
 test "in circles of four and five, each child sends the parcel somewhere new after a win" {
-  (level, seed) = each((1, 2), (2, 8))
-  drawn = Puzzle.generate(Level(level), Seed(seed)).party
+  (level, number) = each((1, 2), (2, 8))
+  drawn = Puzzle.generate(Level(level), PartyNumber(number)).party
   for seat in 0..drawn.headcount() {
     usual = Scene { holder: seat }
     expect usual.after_stop().after_beat(drawn).holder != usual.after_beat(drawn).holder
@@ -140,10 +140,10 @@ test "in circles of four and five, each child sends the parcel somewhere new aft
 
 test "other music changes only the lengths, and is refused just where it would spoil the party" (
   level: Level,
-  seed: Seed,
+  number: PartyNumber,
   music: Music,
 ) {
-  made = Puzzle.generate(level, seed)
+  made = Puzzle.generate(level, number)
   wanted = Party { ..made.party, shortest: music.shortest, longest: music.longest }
   if solver.survey(wanted).solutions.is_empty() {
     expect made.with_music(music) fails :no_win
@@ -154,8 +154,8 @@ test "other music changes only the lengths, and is refused just where it would s
   }
 }
 
-test "choosing a party's own lengths changes nothing" (level: Level, seed: Seed) {
-  made = Puzzle.generate(level, seed)
+test "choosing a party's own lengths changes nothing" (level: Level, number: PartyNumber) {
+  made = Puzzle.generate(level, number)
   expect made.with_music(music_of("{made.party.shortest}-{made.party.longest}")) == made
 }
 

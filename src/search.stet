@@ -1,6 +1,6 @@
 // Goes round a level's numbers for the next party to offer. n takes the search a step at a time, so
 // that the game can answer keys in between, and a random start runs it to its end.
-import ./levels { Level, Seed, last_seed, seed_after }
+import ./levels { Level, PartyNumber, last_number, number_after }
 import ./music { Music }
 import ./party { Party }
 import ./puzzle { Puzzle, is_fit_to_offer, party_numbered, shuts_out_level, suits }
@@ -12,19 +12,19 @@ pub type Search {
   pub readonly music: Music?,
   // The party that she's leaving, unless this is to be her first.
   pub readonly previous: Party?,
-  pub readonly start: Seed,
+  pub readonly start: PartyNumber,
   // The number that was found, or else the next to try.
-  pub readonly seed: Seed,
+  pub readonly number: PartyNumber,
   pub readonly found: Puzzle? = none,
   pub readonly has_passed_repeat: Bool = false,
 }
   claim if @found is some(made) {
-    made.party == party_numbered(@level, @seed, @music) and is_wanted(made.party, @previous)
+    made.party == party_numbered(@level, @number, @music) and is_wanted(made.party, @previous)
   }
 
   // No party that she could have had is passed over.
-  claim every passed: Seed {
-    if places_after(@start, passed) < places_after(@start, @seed) {
+  claim every passed: PartyNumber {
+    if places_after(@start, passed) < places_after(@start, @number) {
       not is_wanted(party_numbered(@level, passed, @music), @previous)
     }
   }
@@ -34,12 +34,12 @@ spec fn is_wanted(party: Party, previous: Party?) -> Bool {
 }
 
 // How far it is from one number on to another, going round past the last.
-spec fn places_after(start: Int, seed: Int) -> Int {
-  if seed >= start { seed - start } else { seed + last_seed - start }
+spec fn places_after(start: Int, number: Int) -> Int {
+  if number >= start { number - start } else { number + last_number - start }
 }
 
-pub fn Search.new(level: Level, start: Seed, music: Music?, previous: Party?) -> Search {
-  Search { level, music, previous, start, seed: start }
+pub fn Search.new(level: Level, start: PartyNumber, music: Music?, previous: Party?) -> Search {
+  Search { level, music, previous, start, number: start }
 }
 
 // A step takes about a fortieth of a second, and a higher level's parties take longer to make.
@@ -61,30 +61,34 @@ pub fn Search.step(edit self) {
 }
 
 fn Search.try_number(edit self) {
-  made = Puzzle.numbered(@level, @seed, @music) catch _ {
-    @seed = seed_after(@seed)
+  made = Puzzle.numbered(@level, @number, @music) catch _ {
+    @number = number_after(@number)
     return
   }
 
   if @previous is some(left) and made.party.is_same_puzzle(left) {
     @has_passed_repeat = true
-    @seed = seed_after(@seed)
+    @number = number_after(@number)
   } else {
     @found = made
   }
 }
 
 // The first party that suits the music, counting on from `start` and round past the last number.
-pub fn first_suitable(level: Level, start: Seed, music: Music?) -> Seed? {
+pub fn first_suitable(level: Level, start: PartyNumber, music: Music?) -> PartyNumber? {
   claim if music is none { result == start }
   claim if music is not none and result is some(found) {
-    suits(level, found, music) and every seed: Seed {
-      if places_after(start, seed) < places_after(start, found) { not suits(level, seed, music) }
+    suits(level, found, music) and every number: PartyNumber {
+      if places_after(start, number) < places_after(start, found) {
+        not suits(level, number, music)
+      }
     }
   }
 
-  claim every seed: Seed {
-    if result is none and Puzzle.generate(level, seed) returns _ { not suits(level, seed, music) }
+  claim every number: PartyNumber {
+    if result is none and Puzzle.generate(level, number) returns _ {
+      not suits(level, number, music)
+    }
   }
 
   chosen = music else return start
@@ -93,7 +97,7 @@ pub fn first_suitable(level: Level, start: Seed, music: Music?) -> Seed? {
   var search = Search.new(level, start, music, previous: none)
   loop {
     search.try_number()
-    if search.found is not none { return search.seed }
-    if search.seed == start { return none }
+    if search.found is not none { return search.number }
+    if search.number == start { return none }
   }
 }

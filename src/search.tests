@@ -16,5 +16,5 @@ test "no party with a watcher suits music of one length" {
   (level, length) = (Level(each(2..=6)), each(1..=6))
   music = music_of("{length}-{length}")
   expect first_suitable(level, 1, music) is none
-  for seed in 1..=3 { expect Puzzle.numbered(level, seed, music) fails }
+  for number in 1..=3 { expect Puzzle.numbered(level, number, music) fails }
 }

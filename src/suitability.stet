@@ -34,32 +34,32 @@ pub fn Puzzle.with_music(self, music: Music) -> Puzzle {
 }
 
 // The party that a level and a number stand for, with the chosen music or else its own.
-pub spec fn party_numbered(level: Level, seed: Seed, music: Music?) -> Party {
-  own = Puzzle.generate(level, seed).party
+pub spec fn party_numbered(level: Level, number: PartyNumber, music: Music?) -> Party {
+  own = Puzzle.generate(level, number).party
   if music is some(chosen) { own.with_music(chosen) } else { own }
 }
 
-pub spec fn suits(level: Level, seed: Seed, music: Music?) -> Bool {
-  is_fit_to_offer(party_numbered(level, seed, music))
+pub spec fn suits(level: Level, number: PartyNumber, music: Music?) -> Bool {
+  is_fit_to_offer(party_numbered(level, number, music))
 }
 
 // Fails if the party doesn't suit the music.
-pub fn Puzzle.numbered(level: Level, seed: Seed, music: Music?) -> Puzzle {
-  claim succeeds == suits(level, seed, music)
-  claim if succeeds { result.party == party_numbered(level, seed, music) }
-  claim if music is none { succeeds and result == Puzzle.generate(level, seed) }
+pub fn Puzzle.numbered(level: Level, number: PartyNumber, music: Music?) -> Puzzle {
+  claim succeeds == suits(level, number, music)
+  claim if succeeds { result.party == party_numbered(level, number, music) }
+  claim if music is none { succeeds and result == Puzzle.generate(level, number) }
 
-  made = Puzzle.generate(level, seed)
+  made = Puzzle.generate(level, number)
   if music is some(chosen) { made.with_music(chosen) } else { made }
 }
 
 // One length allows only one plan, which can't both win and be ruled out by a watcher. Finding that
 // out party by party would take over a minute at the last level.
 pub fn shuts_out_level(level: Level, music: Music) -> Bool {
-  claim every seed: Seed {
-    if result and Puzzle.generate(level, seed) returns _ { not suits(level, seed, music) }
+  claim every number: PartyNumber {
+    if result and Puzzle.generate(level, number) returns _ { not suits(level, number, music) }
   } by {
-    one_length_suits_no_watcher(party_numbered(level, seed, music))
+    one_length_suits_no_watcher(party_numbered(level, number, music))
   }
 
   music.shortest == music.longest and recipe(level).watcher_count > 0

@@ -98,7 +98,7 @@ fn draw_screen(edit screen: Frame, app: App) {
 
 fn draw_title(edit frame: Frame, app: App) {
   party = app.game.puzzle.party
-  title = " Rigging Pass the Parcel · level {app.level}, party {app.seed}"
+  title = " Rigging Pass the Parcel · level {app.level}, party {app.number}"
   rule = "Stop every {length_words(party.shortest, party.longest)} "
   gap = " ".repeat(stage.columns - title.char_count() - rule.char_count())
   frame.put(0, 0, "{title}{gap}{rule}", Style { bold: true, reverse: true })

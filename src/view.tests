@@ -1,6 +1,6 @@
 // The screen as a whole, and the keys. Each part of the game has a file of tests of its own.
 import ./driving { press, screen_after, stops_on }
-import ./levels { Level, Seed }
+import ./levels { Level, PartyNumber }
 
 // Lets other tests press every key that has a command.
 pub const game_keys: List<Key> = bindings.map(binding => binding.0)
@@ -33,13 +33,13 @@ test "a refusal is explained until the next key" {
 
 test "no keys break the screen, or cut a sentence short" (
   level: Level,
-  seed: Seed,
+  number: PartyNumber,
   choices: List<u8>,
 ) {
   keys = [
     ">", ">", ">>>", ">>> ", "<", " ", " ", "\x1b[A", "\x1b[B", "r", "-", "+", "x", "h", "\r", "n",
   ]
-  var app = App.new(level, seed)
+  var app = App.new(level, number)
   for choice in choices.first_items(60) {
     screen = press(edit app, keys[choice % keys.size])
     expect screen.contains("▲") and screen.contains(commentary.event(app.game))
