@@ -1,12 +1,17 @@
 // Who is at the party, the habits on their cards, who is watching, and how long the music may play.
 import ./music { Music }
 
+pub const max_headcount = 8
+
+// The rules and their proofs allow for this many beats, which is more than a player can choose.
+pub const max_permitted_length = 9
+
 // Seats are numbered clockwise, and the parcel starts at seat 0.
-pub type Seat = Int where 0 <= it < 8
-pub type Headcount = Int where 4 <= it <= 8
+pub type Seat = Int where 0 <= it < max_headcount
+pub type Headcount = Int where 4 <= it <= max_headcount
 
 // The length of a stretch of music that nobody would question, in beats.
-pub type PermittedLength = Int where 1 <= it <= 9
+pub type PermittedLength = Int where 1 <= it <= max_permitted_length
 
 // `extra_beats` is how long a child keeps the parcel before letting go of it.
 pub table Habit | extra_beats: Int {
@@ -34,7 +39,7 @@ pub data Party {
   shortest: PermittedLength,
   longest: PermittedLength,
   watchers: List<Watcher> = [],
-} where 4 <= cards.size <= 8, shortest <= longest, are_few_and_different(watchers)
+} where 4 <= cards.size <= max_headcount, shortest <= longest, are_few_and_different(watchers)
 
 fn are_few_and_different(watchers: [Watcher]) -> Bool {
   watchers.size < 2 or watchers.size == 2 and watchers[0] != watchers[1]

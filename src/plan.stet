@@ -1,8 +1,11 @@
 // The beats on which the parent means to stop the music.
+import ./party { max_headcount, max_permitted_length }
 
-// A moment on the timeline, where 0 is just before the music starts. The limit is eight layers at
-// the longest permitted length.
-pub type Beat = Int where 0 <= it <= 72
+// In beats. It lets every layer at the largest party have the longest music.
+pub const longest_song = max_headcount * max_permitted_length
+
+// A moment on the timeline, where 0 is just before the music starts.
+pub type Beat = Int where 0 <= it <= longest_song
 
 pub type Plan { pub readonly stops: List<Beat> = [] }
   claim every i in 0..@stops.size { @stops[i] >= 1 }
@@ -74,7 +77,7 @@ pub fn Plan.keep_first(edit self, count: Size) {
 // Moves a stop and all those after it, so that only one stretch of music changes its length.
 pub fn Plan.shift(edit self, index: Size, beats: Int) {
   require index < @stops.size and -1 <= beats <= 1
-  require @music_length(index) + beats >= 1 and @end() + beats <= 72
+  require @music_length(index) + beats >= 1 and @end() + beats <= longest_song
 
   claim @stops.size == old @stops.size
   claim every i in 0..@stops.size {

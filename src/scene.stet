@@ -1,5 +1,6 @@
 // One moment of a party, and the two things that can happen next: a beat of music, or a stop.
 import ./party { Habit, Party, Seat }
+import ./plan { longest_song }
 
 pub table Direction | opposite: Direction {
   clockwise         | :anticlockwise
@@ -129,7 +130,7 @@ pub fn Scene.after_beat(take self, party: Party) -> Scene {
 
 // The music stops, and the holder unwraps a layer.
 pub fn Scene.after_stop(take self) -> Scene {
-  require @winners.size < 72  // There are at most 72 beats to stop on.
+  require @winners.size < longest_song  // Each stop has a beat of its own.
 
   claim result.winners == @winners + [@holder]
   claim result.holder == @holder and result.direction == @direction and result.held == 0

@@ -1,7 +1,7 @@
 // Finds every way to win a party.
 part solver_proofs
 
-import ./party { Party, Seat }
+import ./party { Party, Seat, max_permitted_length }
 import ./plan { Beat, Plan }
 import ./playback { scene_at, wins }
 import ./scene { Scene }
@@ -25,7 +25,8 @@ pub fn survey(party: Party) -> Survey {
 
 // `start` is the scene at the last stop of `so_far`, where nobody has had two treats.
 fn explore(party: Party, so_far: Plan, start: Scene, edit found: Survey) {
-  proved require so_far.stops.size <= party.cards.size and so_far.end() <= 9 * so_far.stops.size
+  proved require so_far.stops.size <= party.cards.size
+  proved require so_far.end() <= max_permitted_length * so_far.stops.size
   proved require start == scene_at(party, so_far, so_far.end())
   proved require looks_right(party, so_far, start)
 
