@@ -7,13 +7,13 @@ import ./playback
 import ./scene { Scene }
 import ./stage
 
-const top = 1
-const height = 16
+const top = stage.circle_top
 const card_width = 24
 const middle = stage.columns / 2
+const middle_row = top + stage.circle_height / 2 - 1  // The upper of the two.
 
-// The top left corner of each card, in columns and in rows below `top`. The first four rows on each
-// side are left for the watchers.
+// The top left corner of each card, in columns and in rows below `top`. They're placed by eye to
+// fit `stage.circle_height`, with room for a watcher's card at the top of each side.
 table card_corners(headcount: Headcount) -> List<(Int, Int)> {
   4 => [(28, 0), (56, 6), (28, 12), (0, 6)]
   5 => [(28, 0), (56, 4), (44, 12), (12, 12), (0, 4)]
@@ -67,7 +67,7 @@ fn draw_card(edit frame: Frame, party: Party, now: Scene, seat: Seat) {
     column,
     row,
     card_width,
-    4,
+    stage.card_height,
     if is_holder { :heavy } else { :light },
     border,
   )
@@ -104,7 +104,7 @@ fn draw_habit(edit frame: Frame, column: Int, row: Int, words: Str, applies: Boo
 // The middle of the parcel's lid, on a smaller circle inside the cards.
 fn parcel_spot(party: Party, seat: Seat) -> (Int, Int) {
   (column, row) = card_corners(party.headcount())[seat]
-  (middle + (column + card_width / 2 - middle) * 2 / 5, top + 4 + row / 2)
+  (middle + (column + card_width / 2 - middle) * 2 / 5, top + stage.card_height + row / 2)
 }
 
 // Dots the way that the parcel has just come.
@@ -123,7 +123,7 @@ fn draw_confetti(edit frame: Frame) {
   var rng = random.new(1)
   for piece in 0..140 {
     column = rng.below(stage.columns)
-    row = top + rng.below(height)
+    row = top + rng.below(stage.circle_height)
     frame.put(column, row, ["*", "•", "~", "°", "+"][piece % 5], Style {
       color: stage.party_color(piece),
     })
@@ -148,18 +148,21 @@ fn draw_parcel(edit frame: Frame, spot: (Int, Int), layers: Int) {
 
 fn draw_middle(edit frame: Frame, game: Game, now: Scene) {
   if game.is_won() {
-    return stage.put_centered(edit frame, middle, top + 7, " HOORAY! ", Style {
+    return stage.put_centered(edit frame, middle, middle_row, " HOORAY! ", Style {
       ..stage.good,
       reverse: true,
     })
   }
 
   if game.plan.stops_at(game.playhead) {
-    stage.put_centered(edit frame, middle, top + 7, " STOP! ", Style { bold: true, reverse: true })
+    stage.put_centered(edit frame, middle, middle_row, " STOP! ", Style {
+      bold: true,
+      reverse: true,
+    })
   } else if game.playhead > 0 {
     notes = if game.playhead % 2 == 0 { "♪ ♫ ♪" } else { "♫ ♪ ♫" }
-    stage.put_centered(edit frame, middle, top + 7, notes, stage.strong)
+    stage.put_centered(edit frame, middle, middle_row, notes, stage.strong)
   }
 
-  stage.put_centered(edit frame, middle, top + 8, now.direction.name, stage.faint)
+  stage.put_centered(edit frame, middle, middle_row + 1, now.direction.name, stage.faint)
 }

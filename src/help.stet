@@ -75,6 +75,7 @@ const foresight = [
   "follow the lengths alone, so you have to foresee the watchers yourself.",
 ]
 
+// A page has the rows between the title and the keys to itself, so it numbers them by hand.
 pub fn draw_page(edit frame: Frame, page: Page) {
   match page {
     :basics => draw_basics(edit frame)
@@ -89,14 +90,14 @@ fn draw_basics(edit frame: Frame) {
   draw_terms(edit frame, 1, 17, 7, keys[..5])
   draw_terms(edit frame, 41, 17, 7, keys[5..])
   prompt = "Press w for the grown-ups who watch, or any other key to go back to the party."
-  frame.put(1, stage.rows - 1, prompt, stage.notice)
+  frame.put(1, stage.key_row, prompt, stage.notice)
 }
 
 fn draw_watchers(edit frame: Frame) {
   draw_lines(edit frame, 2, watching)
   draw_terms(edit frame, 1, 6, 8, watchers)
   draw_lines(edit frame, 18, foresight)
-  frame.put(1, stage.rows - 1, "Press any key to go back to the party.", stage.notice)
+  frame.put(1, stage.key_row, "Press any key to go back to the party.", stage.notice)
 }
 
 fn draw_lines(edit frame: Frame, row: Int, lines: [Str]) {
@@ -113,9 +114,9 @@ fn draw_terms(edit frame: Frame, column: Int, row: Int, indent: Int, terms: [(St
 pub fn draw_key_line(edit frame: Frame) {
   var column = 1
   for (key, action) in main_keys {
-    frame.put(column, stage.rows - 1, key, stage.strong)
+    frame.put(column, stage.key_row, key, stage.strong)
     column += key.char_count() + 1
-    frame.put(column, stage.rows - 1, action, stage.faint)
+    frame.put(column, stage.key_row, action, stage.faint)
     column += action.char_count() + 2
   }
 }

@@ -1,9 +1,26 @@
-// The fixed area that the game is drawn in, and the styles that its parts share.
+// The fixed area that the game is drawn in, which rows each part has, and the styles they share.
 import extra/tui { Color, Frame, Style }
 import ./party { Seat }
 
 pub const columns = 80
 pub const rows = 24
+
+// The rows, from the top. The help takes all those below the title.
+pub const title_row = 0
+pub const circle_top = title_row + 1
+pub const circle_height = 16
+pub const beat_row = circle_top + circle_height  // This and the next three are the timeline.
+pub const parcel_row = beat_row + 1
+pub const music_row = parcel_row + 1
+pub const guide_row = music_row + 1
+pub const event_row = guide_row + 1  // This and the next are the commentary.
+pub const remark_row = event_row + 1
+pub const key_row = remark_row + 1
+
+expect key_row == rows - 1
+
+// A child's card and a watcher's both have this many rows.
+pub const card_height = 4
 
 pub const plain = Style {}
 pub const faint = Style { dim: true }

@@ -5,12 +5,7 @@ import ./party { Party }
 import ./plan { Beat, Plan }
 import ./playback
 import ./scene { Scene }
-import ./stage
-
-const beat_row = 17
-const parcel_row = 18
-const music_row = 19
-const guide_row = 20
+import ./stage { beat_row, guide_row, music_row, parcel_row }
 
 // The labels are to the left of this column, and there's room for a scroll mark on each side.
 const left = 8

@@ -101,7 +101,7 @@ fn draw_title(edit frame: Frame, app: App) {
   title = " Rigging Pass the Parcel · level {app.level}, party {app.number}"
   rule = "Stop every {length_words(party.shortest, party.longest)} "
   gap = " ".repeat(stage.columns - title.char_count() - rule.char_count())
-  frame.put(0, 0, "{title}{gap}{rule}", Style { bold: true, reverse: true })
+  frame.put(0, stage.title_row, "{title}{gap}{rule}", Style { bold: true, reverse: true })
 }
 
 fn length_words(shortest: Int, longest: Int) -> Text {
@@ -110,8 +110,8 @@ fn length_words(shortest: Int, longest: Int) -> Text {
 }
 
 fn draw_commentary(edit frame: Frame, app: App) {
-  frame.put(1, 21, commentary.event(app.game), stage.strong)
-  if app.message() is some(message) { return frame.put(1, 22, message, stage.notice) }
+  frame.put(1, stage.event_row, commentary.event(app.game), stage.strong)
+  if app.message() is some(message) { return frame.put(1, stage.remark_row, message, stage.notice) }
 
   remark = commentary.outlook(app.game)
   style = match remark.mood {
@@ -120,5 +120,5 @@ fn draw_commentary(edit frame: Frame, app: App) {
     :triumph => stage.good
   }
 
-  frame.put(1, 22, remark.text, style)
+  frame.put(1, stage.remark_row, remark.text, style)
 }

@@ -1,11 +1,11 @@
-// Draws the watchers' cards, in the corners above the circle.
+// Draws the watchers' cards, in the top corners, which circle.stet leaves free.
 import extra/tui { Frame }
 import ./party { Party, Watcher }
 import ./plan { Beat, Plan }
 import ./playback
 import ./stage
 
-const top = 1
+const top = stage.circle_top
 const card_width = 27
 const card_columns = [0, stage.columns - card_width]
 
@@ -25,10 +25,10 @@ pub fn draw(edit frame: Frame, party: Party, plan: Plan, beat: Beat) {
 
 fn draw_card(edit frame: Frame, column: Int, watcher: Watcher, has_noticed: Bool) {
   if has_noticed {
-    stage.draw_box(edit frame, column, top, card_width, 4, :double, stage.bad)
+    stage.draw_box(edit frame, column, top, card_width, stage.card_height, :double, stage.bad)
     frame.put(column + 2, top, " {watcher.title} (O_O) NOTICED! ", stage.bad)
   } else {
-    stage.draw_box(edit frame, column, top, card_width, 4, :dashed, stage.faint)
+    stage.draw_box(edit frame, column, top, card_width, stage.card_height, :dashed, stage.faint)
     frame.put(column + 2, top, " {watcher.title} (-_-) notices ", stage.strong)
   }
 
