@@ -23,7 +23,7 @@ fn check_music(level: Int, puzzles: [Puzzle], music: Music) {
   )
   if slowest >= 1s { panic("a hint took too long") }
   if suited.is_empty() != (level > 1 and music.shortest == music.longest) {
-    panic("NOTES.md is wrong about which music a level has parties for")
+    panic("README.md is wrong about which music a level has parties for")
   }
 
   if suited.first() is some(first) and suited.all(other => other.is_same_puzzle(first)) {

@@ -56,7 +56,7 @@ fn each_watcher_spoils_a_plan_alone(party: Party) -> Bool {
   )
 }
 
-// The numbers are written out from NOTES.md, so that a slip in `recipe` can't change them too.
+// The numbers are written out from README.md, so that a slip in `recipe` can't change them too.
 fn check_promises(level: Level, party: Party) {
   cards = party.cards
   expect cards.size == [4, 5, 6, 6, 7, 8][level - 1]
