@@ -7,7 +7,7 @@ None.
 1. Each time I stop the music, exactly one layer comes off, and it goes to the child who is holding
    the parcel. No layer comes off at any other time.
 2. I win exactly when every child has a treat, every stretch of music is of a length that the title
-   permits, and no watcher noticed a stop. My stops are judged, and my hints given, by those lengths.
+   permits, and no watcher noticed a stop. The marks and the hints follow those same lengths.
 3. A child does just what their card says, and a watcher notices just what theirs says, judging only
    by the party up to that stop. Neither depends on who else is watching or on the choice of music.
 4. Every party that I'm given can be won within the permitted lengths of music and under its

@@ -130,7 +130,7 @@ still be won, and each watcher still has a plan to spoil.
 `stet prove --thorough` checks the proofs, and `stet test --thorough --scripts` runs the tests. A
 proof covers every party and every plan, and a test covers only the cases that it tries. The proofs
 are about the game's state, so they say nothing of what's drawn or how long it takes. The two
-programs in slow/ are run by hand, with `stet run`, and take about four minutes each.
+programs in slow/ are run by hand, with `stet run`, and take a quarter of an hour between them.
 
 ### Passing and winning
 These are proved:
@@ -166,7 +166,7 @@ As a second check, the game plays through each new party's solution, and the pla
 before you see them.
 
 It's only tested that a hint has the right words, and comes within a second. slow/every_music.stet
-tries each party with all 21 choices of music, and the slowest hint takes about 10 milliseconds.
+tries each party with all 21 choices of music, and the slowest hint takes about 20 milliseconds.
 
 ### Parties and levels
 These are proved:
